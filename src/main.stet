@@ -1,0 +1,46 @@
+// relay --control HOST:PORT
+//
+// The master station of a meteor-burst network. README.md describes its protocol.
+
+import cli
+import net
+import tasks
+import server/listener
+import ./control
+import ./station { Station }
+
+data Options is cli.Cli {
+  control: net.Address,  // where operators and the trail detector connect
+}
+
+const listener_options: listener.Options = listener.Options {
+  read_timeout: 60s,
+  shutdown_timeout: 4s,
+  files_per_connection: 0,
+}
+
+// The exit code is 2 for a bad option, and 1 for any other failure.
+fn main() {
+  options = cli.read<Options>("relay")
+  with Station = station.new() { serve_operators(options.control) }
+}
+
+fn serve_operators(address: net.Address) {
+  has_listened = listener.serve(
+    address.host,
+    address.port,
+    listener_options,
+    port => Console.line("listening for operators on {address.line_with_port(port)}"),
+    connection => control.handle_connection(edit connection),
+    send_goodbye,
+  )
+  if not has_listened { tasks.quit(1) }
+}
+
+fn send_goodbye(socket: net.Conn, reason: listener.EndReason) {
+  match reason {
+    :full => _ = Net.write(socket, "ERR full\n")
+    :too_long => _ = Net.write(socket, "ERR bad\n")
+    :draining | :idle | :stopped(_) | :closed | :aborted => {}
+  }
+}
