@@ -1,7 +1,7 @@
 // Handles a connection from an operator, or from the radio's trail detector.
 import logging
 import server/listener
-import ./schedule { Budget }
+import ./fragments { Budget }
 import ./station { Station }
 
 const max_line_size = 256

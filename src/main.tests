@@ -31,7 +31,15 @@ test "trails that are announced at once get different numbers" with scenarios {
 }
 
 test "an operator's bad line closes the connection" with scenarios {
-  line = each("", "HELLO", "TRAIL 64", "TRAIL 1000001 900", "TRAIL 64 0", "TRAIL 64 60001")
+  line = each(
+    "",
+    "HELLO",
+    "TRAIL 64",
+    "TRAIL 8 900",
+    "TRAIL 1000001 900",
+    "TRAIL 64 0",
+    "TRAIL 64 60001",
+  )
   with_server(() => {
     reply = write_bytes("operator", "{line}\nTRAIL 64 900\n", 1s)
     expect reply.bytes() == "ERR bad\n"

@@ -1,9 +1,7 @@
 // The radio windows that the master has announced.
+import ./fragments { Budget }
 
-pub const max_budget = 1_000_000
 pub const max_windows = 1000
-
-pub type Budget = Int where 1 <= it <= max_budget
 
 pub data Window { number: Int, budget: Budget, fades_at: MonotonicTime }
 

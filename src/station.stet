@@ -1,7 +1,8 @@
 // The state that all connections share. A panic here would end the whole server.
 must only panic explicitly
 
-import ./schedule { Budget, Schedule }
+import ./fragments { Budget }
+import ./schedule { Schedule }
 
 pub shared port Station = State { announce }
 
