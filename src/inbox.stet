@@ -1,0 +1,127 @@
+// Rejoins fragments into messages, and keeps the messages that are complete.
+import crc
+import ./fragments { MessageId, MessageSize, Progress }
+
+// Each site chooses its own ids.
+pub data MessageKey { site: Text, id: MessageId }
+
+// What a site says of a message before sending it. The checksum, a CRC-32, keeps a site that has
+// reused an id from having two messages joined into one, or the second taken for the first.
+pub data Label { size: MessageSize, checksum: u32 }
+
+pub data Partial { label: Label, bytes: List<u8> = [], fragment_count: Size = 0 }
+  where fragment_count <= bytes.size < label.size
+
+pub data Complete { label: Label, bytes: List<u8> } where bytes.size == label.size
+
+pub type Inbox {
+  pub readonly partial: Map<MessageKey, Partial> = Map(),
+  pub readonly complete: Map<MessageKey, Complete> = Map(),  // in the order they were completed
+}
+  claim every key, _ in @partial { not @complete.has(key) }
+
+  // A complete message is never forgotten or changed, so it can't be completed again.
+  claim every method {
+    every key, message in old @complete { @complete.get(key) == message }
+  }
+
+pub fn new() -> Inbox { Inbox {} }
+
+// `conflict` means that the site has used this id for another message.
+pub type Status = unfinished(Progress) | complete | conflict
+
+pub fn Inbox.status(self, key: MessageKey, label: Label) -> Status {
+  claim (result is :complete) == (@complete.get(key)?.label == label)
+
+  if @complete.get(key) is some(message) {
+    return if message.label == label { :complete } else { :conflict }
+  }
+
+  message = @partial.get(key) else return :unfinished(Progress { id: key.id, size: label.size })
+  if message.label != label { return :conflict }
+  :unfinished(Progress {
+    id: key.id,
+    size: label.size,
+    received: message.bytes.size,
+    fragment_count: message.fragment_count,
+  })
+}
+
+// - `stored`: more fragments have to follow.
+// - `corrupt`: that was the last fragment, but the checksum is wrong, so the message was discarded.
+// - `unexpected`: it isn't the message's next fragment.
+pub type Arrival = stored | completed | corrupt | unexpected
+
+pub spec fn Inbox.received(self, key: MessageKey) -> [u8] {
+  if @partial.get(key) is some(message) { message.bytes } else { [] }
+}
+
+pub fn Inbox.add(edit self, key: MessageKey, label: Label, number: Int, payload: [u8]) -> Arrival {
+  // Fragments are accepted once each and in order, and are joined with nothing added or lost.
+  claim (result is not :unexpected)
+    == (not (old @complete).has(key)
+      and ((old @partial).get(key)?.label else label) == label
+      and number == ((old @partial).get(key)?.fragment_count else 0) + 1
+      and 0 < payload.size <= label.size - (old self).received(key).size)
+  claim if result is :stored { @received(key) == (old self).received(key) + payload }
+  claim if result is :unexpected { identical(self, old self) }
+
+  // A message is reported complete just when it's first whole.
+  claim (result is :completed) == (@complete.has(key) and not (old @complete).has(key))
+  claim if result is :completed {
+    @complete[key].bytes == (old self).received(key) + payload
+      and @complete[key].bytes.size == label.size
+  }
+
+  // No other message is touched.
+  claim every other: MessageKey {
+    other == key
+      or (@partial.get(other) == (old @partial).get(other)
+        and @complete.get(other) == (old @complete).get(other))
+  }
+
+  :unfinished(progress) = @status(key, label) else return :unexpected
+  if number != progress.fragment_count + 1 { return :unexpected }
+  if payload.is_empty() or payload.size > label.size - progress.received { return :unexpected }
+
+  var bytes = match take @partial.swap_remove(key) {
+    some(message) => take message.bytes
+    none => List<u8>()
+  }
+
+  bytes.extend(payload)
+  if bytes.size < label.size {
+    @partial[key] = Partial { label, bytes, fragment_count: number }
+    return :stored
+  }
+
+  if crc.crc32(0, bytes) != label.checksum { return :corrupt }
+  @complete[key] = Complete { label, bytes }
+  :completed
+}
+
+// Only for its claim, which ties splitting to rejoining: a message that's sent through windows of
+// any budgets arrives as exactly its original bytes, in no more windows than it has bytes.
+pub fn survives_the_trip(key: MessageKey, original: [u8], budgets: [fragments.Budget]) -> Bool {
+  require 1 <= original.size <= min(budgets.size, fragments.max_message_size)
+  claim result
+
+  label = Label { size: original.size, checksum: crc.crc32(0, original) }
+  var inbox = new()
+  for at, budget in budgets {
+    invariant not inbox.complete.has(key) and (inbox.partial.get(key)?.label else label) == label
+    invariant at <= inbox.received(key).size < original.size
+    invariant inbox.received(key) == original[..inbox.received(key).size]
+
+    :unfinished(progress) = inbox.status(key, label) else return false
+    [fragment] = fragments.plan([progress], budget) else return false
+    payload = original[fragment.offset..fragment.offset + fragment.length]
+    match inbox.add(key, label, fragment.number, payload) {
+      :stored => {}
+      :completed => return inbox.complete[key].bytes == original
+      :corrupt | :unexpected => return false
+    }
+  }
+
+  false
+}
