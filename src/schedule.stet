@@ -1,25 +1,142 @@
-// The radio windows that the master has announced.
+// The queue of sites, and the radio windows that they take in turn.
 import ./fragments { Budget }
 
+// How many windows are remembered, whether they're still open or were used.
 pub const max_windows = 1000
 
-pub data Window { number: Int, budget: Budget, fades_at: MonotonicTime }
+// A site's place in the queue, and how much it has left to send.
+pub data Place { site: Text, message_count: Size, byte_count: Size }
+
+// `used` counts the bytes of the fragments that it has carried, with their headers.
+pub data Window { budget: Budget, fades_at: MonotonicTime, site: Text? = none, used: Size = 0 }
 
 pub fn Window.is_open(self, now: MonotonicTime) -> Bool { now < @fades_at }
 
 pub type Schedule {
-  pub readonly windows: List<Window> = [],  // oldest first
+  pub readonly connected: Set<Text> = Set(),
+  pub readonly queue: List<Place> = [],            // earliest first
+  pub readonly windows: Map<Int, Window> = Map(),  // by number, oldest first
   pub readonly announced_count: Int = 0,
+  pub readonly taken_count: Int = 0,
 }
+  claim every place in @queue { @connected.has(place.site) }
+  claim every number, window in @windows {
+    number <= @announced_count and window.used <= window.budget
+  }
+
+  // A window never passes from one site to another, and its number is never used again.
+  claim every method {
+    @announced_count >= old @announced_count and every number, window in @windows {
+      number > old @announced_count
+        or ((old @windows).get(number) is some(before)
+          and window.budget == before.budget
+          and (before.site is none or window.site == before.site))
+    }
+  }
+
+  // Waiting for a turn is the only way to get a window.
+  claim every method except [take_window] {
+    every number, window in @windows { window.site == (old @windows).get(number)?.site }
+  }
 
 pub fn new() -> Schedule { Schedule {} }
 
+// ## Sites
+
+// Returns false if a site of that name is connected already.
+pub fn Schedule.connect(edit self, site: Str) -> Bool {
+  claim result == not (old @connected).has(site)
+  claim @queue == old @queue
+
+  @connected.add(site)
+}
+
+pub fn Schedule.disconnect(edit self, site: Str) {
+  // The site loses its place, and the others keep their order.
+  claim not @connected.has(site)
+  claim @queue == (old @queue).filter(place => place.site != site)
+
+  @queue.retain(place => place.site != site)
+  @connected.swap_remove(site)
+}
+
+pub fn Schedule.join(edit self, take place: Place) {
+  claim @queue == old @queue + [old place]
+
+  if not @connected.has(place.site) { panic("a site connects before it queues") }
+  @queue.push(place)
+}
+
+// ## Windows
+
 // Opens a window and returns its number, or none if `max_windows` are open already.
 pub fn Schedule.announce(edit self, budget: Budget, lasts: Duration, now: MonotonicTime) -> Int? {
-  @windows.retain(window => window.is_open(now))
-  if @windows.size >= max_windows { return none }
+  claim if result is some(number) { @windows[number] == Window { budget, fades_at: now + lasts } }
+  claim @queue == old @queue
+
+  @windows.retain((_, window) => window.is_open(now) or window.site is not none)
+  if @windows.size >= max_windows {
+    oldest = try @windows.keys().first_where(number => not @windows[number].is_open(now))
+    @windows.retain((number, _) => number != oldest)
+  }
 
   @announced_count += 1
-  @windows.push(Window { number: @announced_count, budget, fades_at: now + lasts })
+  @windows[@announced_count] = Window { budget, fades_at: now + lasts }
   @announced_count
+}
+
+// The number of the window that `site` could take now.
+pub fn Schedule.window_for(self, site: Str, now: MonotonicTime) -> Int? {
+  if @queue.first()?.site != site { return none }
+  for number, window in @windows {
+    if window.site is none and window.is_open(now) { return number }
+  }
+
+  none
+}
+
+// Gives `site` a window if it's that site's turn, and returns the window's number.
+pub fn Schedule.take_window(edit self, site: Str, now: MonotonicTime) -> Int? {
+  // The earliest queued site gets a window whenever one is free, and no other site ever does.
+  claim (result is not none)
+    == ((old @queue).first()?.site == site
+      and any _, window in old @windows { window.site is none and now < window.fades_at })
+  claim if result is some(number) {
+    @connected.has(site)
+      and (old @windows)[number].site is none
+      and now < @windows[number].fades_at
+      and @windows[number].site == site
+      and @queue == (old @queue)[1..]
+  }
+
+  claim if result is none { @queue == old @queue }
+  claim every number, window in @windows {
+    result == number or (old @windows).get(number) == window
+  }
+
+  number = try @window_for(site, now)
+  @windows[number].site = site
+  @taken_count += 1
+  _ = @queue.remove(0)
+  number
+}
+
+// Counts a fragment of `length` bytes against a window, or returns false if it can't be carried.
+pub fn Schedule.carry(edit self, number: Int, site: Str, length: Size, now: MonotonicTime) -> Bool {
+  claim result
+    == ((old @windows).get(number) is some(window)
+      and window.site == site
+      and now < window.fades_at
+      and window.used + fragments.header_size + length <= window.budget)
+  claim if result {
+    @windows[number].used == (old @windows)[number].used + fragments.header_size + length
+  }
+
+  claim @queue == old @queue
+
+  edit window = @windows.get(number) else return false
+  used = window.used + fragments.header_size + length
+  if window.site != site or not window.is_open(now) or used > window.budget { return false }
+  window.used = used
+  true
 }

@@ -1,3 +1,14 @@
+fn Schedule.arrive(edit self, site: Str) {
+  expect @connect(site)
+  @join(Place { site, message_count: 1, byte_count: 10 })
+}
+
+fn queued(sites: [Str]) -> Schedule {
+  var schedule = new()
+  for site in sites { schedule.arrive(site) }
+  schedule
+}
+
 test "no more windows open than the limit, until some fade" {
   var schedule = new()
   now = Clock.monotonic()
@@ -5,4 +16,63 @@ test "no more windows open than the limit, until some fade" {
 
   expect schedule.announce(64, 1s, now + 999ms) is none
   expect schedule.announce(64, 1s, now + 1s) == max_windows + 1
+}
+
+test "overlapping windows go to the queue in order, one site each" {
+  var schedule = queued(["a", "b", "c"])
+  now = Clock.monotonic()
+  for _ in 0..2 { _ = schedule.announce(64, 1s, now) }
+
+  expect schedule.take_window("b", now) is none
+  expect schedule.take_window("a", now) == 1
+  expect schedule.take_window("a", now) is none
+  expect schedule.take_window("b", now) == 2
+  expect schedule.take_window("c", now) is none
+}
+
+test "a site that disconnects rejoins at the back" {
+  var schedule = queued(["a", "b", "c"])
+  expect not schedule.connect("a")
+  schedule.disconnect("a")
+  schedule.arrive("a")
+  expect schedule.queue.map(place => place.site) == ["b", "c", "a"]
+}
+
+test "a window can be taken until it fades, and isn't passed on if its site leaves" {
+  var schedule = queued(["a", "b"])
+  now = Clock.monotonic()
+  _ = schedule.announce(64, 1s, now)
+  expect schedule.take_window("a", now + 1s) is none
+  expect schedule.take_window("a", now + 999ms) == 1
+  schedule.disconnect("a")
+  expect schedule.take_window("b", now + 999ms) is none
+}
+
+test "a window carries only its own site's fragments, in time and within the budget" {
+  var schedule = queued(["a", "b"])
+  now = Clock.monotonic()
+  _ = schedule.announce(30, 1s, now)
+  expect not schedule.carry(1, "a", 1, now)
+  expect schedule.take_window("a", now) == 1
+
+  expect not schedule.carry(1, "b", 1, now)
+  expect not schedule.carry(1, "a", 1, now + 1s)
+  expect schedule.carry(1, "a", 10, now)
+  expect not schedule.carry(1, "a", 5, now)
+  expect schedule.carry(1, "a", 4, now)
+  expect schedule.windows[1].used == 30
+}
+
+test "the oldest used window is forgotten first, but never one that's open" {
+  var schedule = new()
+  start = Clock.monotonic()
+  for i in 0..=max_windows {
+    now = start + 1ms * i
+    schedule.arrive("site-{i}")
+    _ = schedule.announce(64, if i == 0 { 60s } else { 1ms }, now)
+    expect schedule.take_window("site-{i}", now) == i + 1
+  }
+
+  expect schedule.windows.size == max_windows
+  expect schedule.windows.keys()[..2] == [1, 3]
 }
