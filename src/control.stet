@@ -7,13 +7,15 @@ import ./station { Station }
 const max_line_size = 256
 const max_trail_ms = 60_000
 
-type Command = trail(budget: Budget, lasts: Duration)
+type Command = trail(budget: Budget, lasts: Duration) | queue | windows
 
 fn parse_command(line: [u8]) -> Command? {
   match (try line.utf8()).words().list() {
     ["TRAIL", budget, ms] => {
       :trail(try Budget.of(try budget.parse_digits(10)), try parse_trail_length(ms))
     }
+    ["QUEUE"] => :queue
+    ["WINDOWS"] => :windows
     else => none
   }
 }
@@ -38,6 +40,8 @@ pub fn handle_connection(edit connection: listener.Connection) {
 fn reply_to(command: Command) -> Text {
   match command {
     :trail(budget, lasts) => announce(budget, lasts)
+    :queue => list_queue()
+    :windows => list_windows()
   }
 }
 
@@ -49,4 +53,22 @@ fn announce(budget: Budget, lasts: Duration) -> Text {
     ("ms", lasts.ms()),
   ])
   "OK {number}\n"
+}
+
+// Each line ends with a newline already.
+fn listing(lines: [Text], totals: Str = "") -> Text { "OK {lines.size}{totals}\n{lines.join("")}" }
+
+fn list_queue() -> Text {
+  listing(Station.queue().map(place => {
+    "{place.site} messages={place.message_count} bytes={place.byte_count}\n"
+  }))
+}
+
+fn list_windows() -> Text {
+  usage = Station.usage()
+  lines = usage.windows.filter_map((number, window) => {
+    window.site.map(site => "{number} {site} budget={window.budget} used={window.used}\n")
+  })
+
+  listing(lines, " announced={usage.announced_count} taken={usage.taken_count}")
 }

@@ -1,4 +1,4 @@
-// relay --control HOST:PORT
+// relay --listen HOST:PORT --control HOST:PORT
 //
 // The master station of a meteor-burst network. README.md describes its protocol.
 
@@ -7,9 +7,11 @@ import net
 import tasks
 import server/listener
 import ./control
+import ./site
 import ./station { Station }
 
 data Options is cli.Cli {
+  listen: net.Address,   // where sites connect
   control: net.Address,  // where operators and the trail detector connect
 }
 
@@ -22,16 +24,29 @@ const listener_options: listener.Options = listener.Options {
 // The exit code is 2 for a bad option, and 1 for any other failure.
 fn main() {
   options = cli.read<Options>("relay")
-  with Station = station.new() { serve_operators(options.control) }
+  with Station = station.new() { serve(options) }
 }
 
-fn serve_operators(address: net.Address) {
+fn serve(options: Options) {
+  _ = tasks.all(
+    () => listen(options.listen, "sites", connection => site.handle_connection(edit connection)),
+    () => {
+      listen(options.control, "operators", connection => control.handle_connection(edit connection))
+    },
+  )
+}
+
+fn listen(
+  address: net.Address,
+  callers: Literal,
+  handle: concurrent fn(edit listener.Connection) fails listener.EndReason,
+) {
   has_listened = listener.serve(
     address.host,
     address.port,
     listener_options,
-    port => Console.line("listening for operators on {address.line_with_port(port)}"),
-    connection => control.handle_connection(edit connection),
+    port => Console.line("listening for {callers} on {address.line_with_port(port)}"),
+    handle,
     send_goodbye,
   )
   if not has_listened { tasks.quit(1) }

@@ -1,9 +1,17 @@
 // These tests run the real main on a simulated network and clock.
+import crc
 import tasks
-import server/scenarios { checkpoint, send_sigterm, wait, write_bytes }
+import server/scenarios { checkpoint, close, connect_to, send_sigterm, wait, write_bytes }
 
 fn with_server(scenario: fn()) {
-  scenarios.run(main, settings: ["--control", "127.0.0.1:8090"], scenario)
+  scenarios.run(
+    main,
+    settings: ["--listen", "127.0.0.1:8090", "--control", "127.0.0.1:9000"],
+    () => {
+      connect_to("operator", 9000)
+      scenario()
+    },
+  )
 }
 
 // Sends bytes on the named connection, which stays open, and returns what arrives within 200 ms.
@@ -12,6 +20,19 @@ fn send(connection: Str, bytes: [u8]) -> Text {
 }
 
 fn operate(command: Str) -> Text { send("operator", "{command}\n") }
+
+fn receive(connection: Str) -> Text { send(connection, "") }
+
+fn offer(id: Int, message: Str) -> Text {
+  "OFFER {id} {message.size} {Int(crc.crc32(0, message)).hex(8)}\n"
+}
+
+// Connects a site that has one new message, and expects it to be queued at `position`.
+fn queue_site(site: Str, message: Str, position: Int) {
+  expect send(site, "SITE {site}\n{offer(1, message)}QUEUE\n") == "OK\nOK 0\nQUEUED {position}\n"
+}
+
+// ## Windows
 
 test "each trail is announced as a numbered window, and logged" with scenarios {
   with_server(() => {
@@ -25,6 +46,7 @@ test "each trail is announced as a numbered window, and logged" with scenarios {
 
 test "trails that are announced at once get different numbers" with scenarios {
   with_server(() => {
+    for i in 0..3 { connect_to("radio-{i}", 9000) }
     replies = simulate(only: [], () => tasks.map_index(3, i => send("radio-{i}", "TRAIL 64 900\n")))
     expect replies.sorted() == ["OK 1\n", "OK 2\n", "OK 3\n"]
   })
@@ -47,9 +69,114 @@ test "an operator's bad line closes the connection" with scenarios {
   })
 }
 
-test "a shutdown doesn't wait for idle clients" with scenarios {
+// ## The queue
+
+test "windows go to the sites in the order that they queued" with scenarios {
+  with_server(() => {
+    queue_site("ridge", "depth=142", 1)
+    queue_site("saddle", "depth=87", 2)
+    wait(5m)
+    expect operate("QUEUE") == "OK 2\nridge messages=1 bytes=9\nsaddle messages=1 bytes=8\n"
+
+    since = checkpoint()
+    expect operate("TRAIL 64 1500") == "OK 1\n"
+    expect receive("ridge") == "WINDOW 1 64 1\nSEND 1 1 0 9\n"
+    expect receive("saddle") == ""
+    expect since.was_logged(`window taken site="ridge" window=1 fragments=1`)
+    expect operate("QUEUE") == "OK 1\nsaddle messages=1 bytes=8\n"
+
+    expect operate("TRAIL 12 1500") == "OK 2\n"
+    expect receive("saddle") == "WINDOW 2 12 1\nSEND 1 1 0 4\n"
+    expect operate("TRAIL 99 1500") == "OK 3\n"
+    expect operate("WINDOWS")
+      == "OK 2 announced=3 taken=2\n1 ridge budget=64 used=0\n2 saddle budget=12 used=0\n"
+  })
+}
+
+test "a site that disconnects while waiting rejoins at the back" with scenarios {
+  with_server(() => {
+    queue_site("ridge", "depth=142", 1)
+    queue_site("saddle", "depth=87", 2)
+    close("ridge")
+    expect operate("QUEUE") == "OK 1\nsaddle messages=1 bytes=8\n"
+
+    queue_site("ridge", "depth=142", 2)
+    expect operate("TRAIL 64 1500") == "OK 1\n"
+    expect receive("saddle") == "WINDOW 1 64 1\nSEND 1 1 0 8\n"
+    expect receive("ridge") == ""
+  })
+}
+
+test "brief windows that overlap each reach a site at once" with scenarios {
+  with_server(() => {
+    for i, site in ["a", "b", "c"] { queue_site(site, "x", i + 1) }
+    expect operate("TRAIL 64 20\nTRAIL 64 20\nTRAIL 64 20") == "OK 1\nOK 2\nOK 3\n"
+    for i, site in ["a", "b", "c"] { expect receive(site).starts_with("WINDOW {i + 1} ") }
+  })
+}
+
+test "a site can take a window that's still open, but not one that has faded" with scenarios {
+  with_server(() => {
+    expect operate("TRAIL 64 1000\nTRAIL 32 5000") == "OK 1\nOK 2\n"
+    wait(1s)
+    expect send("ridge", "SITE ridge\n{offer(1, "x")}QUEUE\n")
+      == "OK\nOK 0\nQUEUED 1\nWINDOW 2 32 1\nSEND 1 1 0 1\n"
+  })
+}
+
+test "of the sites that race for an open window, only the first in the queue gets it"
+    with scenarios {
+  with_server(() => {
+    expect operate("TRAIL 64 5000") == "OK 1\n"
+    replies = simulate(only: [], () => tasks.map_index(3, i => {
+      send("site-{i}", "SITE site-{i}\n{offer(1, "x")}QUEUE\n")
+    }))
+
+    winners = replies.filter(reply => reply.contains("WINDOW"))
+    expect winners == ["OK\nOK 0\nQUEUED 1\nWINDOW 1 64 1\nSEND 1 1 0 1\n"]
+  })
+}
+
+test "only one connection at a time has a site's name" with scenarios {
+  with_server(() => {
+    replies = simulate(only: [], () => tasks.map_index(3, i => send("twin-{i}", "SITE ridge\n")))
+    expect replies.sorted() == ["ERR taken\n", "ERR taken\n", "OK\n"]
+    expect send("latecomer", "SITE ridge\n") == "ERR taken\n"
+  })
+}
+
+test "an id is offered for one message, and a site needs one to queue" with scenarios {
+  with_server(() => {
+    expect send("ridge", "SITE ridge\nQUEUE\n") == "OK\nERR empty\n"
+    expect send("ridge", offer(1, "abc") + offer(1, "abc") + offer(1, "abd") + "QUEUE\n")
+      == "OK 0\nOK 0\nERR conflict\nQUEUED 1\n"
+    expect operate("QUEUE") == "OK 1\nridge messages=1 bytes=3\n"
+  })
+}
+
+test "a site's bad line closes the connection" with scenarios {
+  lines = each(
+    "QUEUE",
+    "SITE a=b",
+    "SITE {"a".repeat(65)}",
+    "SITE a\nTRAIL 64 900",
+    "SITE a\nOFFER 1 0 0",
+    "SITE a\nOFFER 1 65536 0",
+    "SITE a\nOFFER 4294967296 1 0",
+    "SITE a\nOFFER 1 1 100000000",
+    "SITE a\n{"x".repeat(300)}",
+  )
+  with_server(() => {
+    reply = write_bytes("a", "{lines}\nQUEUE\n", 1s)
+    expect reply.bytes() == "OK\n".repeat(lines.count("\n")) + "ERR bad\n"
+    expect reply.is_closed()
+  })
+}
+
+test "a shutdown doesn't wait for idle operators or queued sites" with scenarios {
   with_server(() => {
     expect operate("TRAIL 64 1") == "OK 1\n"
+    queue_site("ridge", "depth=142", 1)
     since = checkpoint()
     send_sigterm()
     expect since.exit_codes() == [0]

@@ -1,15 +1,91 @@
 // The state that all connections share. A panic here would end the whole server.
 must only panic explicitly
 
+import server/waiters { Waiters }
 import ./fragments { Budget }
-import ./schedule { Schedule }
+import ./inbox { Inbox, Label, MessageKey }
+import ./schedule { Place, Schedule, Window }
 
-pub shared port Station = State { announce }
+pub shared port Station = State {
+  connect,
+  disconnect,
+  join,
+  announce,
+  answer_waiter,
+  take_window,
+  status,
+  queue,
+  usage,
+}
 
-pub type State { pub readonly schedule: Schedule = schedule.new() }
+// Operators have to see the queue's order, which Waiters doesn't show. So the order is the
+// schedule's, and each site waits under its own name, which has an item when it's that site's turn.
+pub type State {
+  pub readonly schedule: Schedule = schedule.new(),
+  pub readonly inbox: Inbox = inbox.new(),
+  waiting: Waiters = Waiters.new(),
+}
 
 pub fn new() -> State { State {} }
 
+// ## Taking turns
+
+pub fn State.connect(edit self, site: Str) -> Bool { @schedule.connect(site) }
+
+pub fn State.disconnect(edit self, site: Str) {
+  @schedule.disconnect(site)
+  @wake_front()
+}
+
+// Returns the site's position in the queue, counting from 1.
+pub fn State.join(edit self, take place: Place) -> Size {
+  @schedule.join(place)
+  @schedule.queue.size
+}
+
 pub fn State.announce(edit self, budget: Budget, lasts: Duration) -> Int? {
-  @schedule.announce(budget, lasts, Clock.monotonic())
+  number = @schedule.announce(budget, lasts, Clock.monotonic())
+  @wake_front()
+  number
+}
+
+pub fn State.answer_waiter(edit self, site: Str, query: waiters.Query) -> waiters.Reply {
+  has_turn = @schedule.window_for(site, Clock.monotonic()) is not none
+  @waiting.answer(query, _ => if has_turn { 1 } else { 0 })
+}
+
+pub data Turn { window: Int, budget: Budget }
+
+pub fn State.take_window(edit self, site: Str) -> Turn? {
+  window = try @schedule.take_window(site, Clock.monotonic())
+  turn = Turn { window, budget: @schedule.windows[window].budget }
+  @wake_front()  // Another window may be open too.
+  turn
+}
+
+fn State.wake_front(edit self) {
+  front = @schedule.queue.first() else return
+  if @schedule.window_for(front.site, Clock.monotonic()) is not none {
+    @waiting.wake(front.site, 1)
+  }
+}
+
+// ## Messages
+
+pub fn State.status(self, key: MessageKey, label: Label) -> inbox.Status {
+  @inbox.status(key, label)
+}
+
+// ## What operators see
+
+pub fn State.queue(self) -> List<Place> { @schedule.queue }
+
+pub data Usage { windows: Map<Int, Window>, announced_count: Int, taken_count: Int }
+
+pub fn State.usage(self) -> Usage {
+  Usage {
+    windows: @schedule.windows,
+    announced_count: @schedule.announced_count,
+    taken_count: @schedule.taken_count,
+  }
 }

@@ -6,10 +6,14 @@ import settings
 fn main() {
   program = Env.get("PROGRAM") else panic("PROGRAM isn't set")
   port = settings.port("PORT") else panic("PORT isn't set")
-  command = exec.any_program(program, ["--control", "127.0.0.1:{port}"])
+  command =
+    exec.any_program(program, ["--control", "127.0.0.1:{port}", "--listen", "127.0.0.1:{port + 1}"])
   :started(server) = exec.start(command, exec.Start { output: :pipe, error: :inherit })
     else panic("the server didn't start")
-  if Exec.stream(server, :output)?.next() is none { panic("the server didn't start") }
+  var ready = List<u8>()
+  while not ready.contains("for operators") {
+    ready.extend(Exec.stream(server, :output)?.next() else panic("the server didn't start"))
+  }
 
   operator = net.connect("127.0.0.1", port)
   operator.add("TRAIL 64 1000\n".bytes)

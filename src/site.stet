@@ -1,0 +1,129 @@
+// Handles a connection from a site: it gives its name, offers messages, and queues for windows.
+import logging
+import server/listener { Connection }
+import server/waiters
+import ./fragments { MessageId, MessageSize, Progress }
+import ./inbox { Label, MessageKey }
+import ./schedule { Place }
+import ./station { Station, Turn }
+
+const max_line_size = 256
+const max_name_size = 64
+const max_pending = 1000
+
+// A name is shown to operators, so it mustn't be able to pass for anything else.
+const name_bytes = ascii_set_where(c => c is 'a'..='z' | 'A'..='Z' | '0'..='9' | '-' | '_' | '.')
+
+data Offer { id: MessageId, label: Label }
+type Command = offer(Offer) | queue
+
+fn parse_greeting(line: [u8]) -> Text? {
+  ["SITE", name] = (try line.utf8()).words().list() else return none
+  if name.size > max_name_size or not name.bytes.all(byte => name_bytes.has(byte)) { return none }
+  name
+}
+
+fn parse_command(line: [u8]) -> Command? {
+  match (try line.utf8()).words().list() {
+    ["OFFER", id, size, checksum] => {
+      label = Label {
+        size: try MessageSize.of(try size.parse_digits(10)),
+        checksum: try u32.of(try checksum.parse_digits(16)),
+      }
+
+      :offer(Offer { id: try u32.of(try id.parse_digits(10)), label })
+    }
+    ["QUEUE"] => :queue
+    else => none
+  }
+}
+
+// However the connection ends, even in a panic, the site loses its place and its name is freed.
+// `pending` has the messages that it has offered on this connection and has yet to finish.
+unique type Site { name: Text, pending: List<Offer> = [] } cleanup Station.disconnect(name)
+
+pub fn handle_connection(edit connection: Connection) {
+  connection.mark_idle()
+  name =
+    parse_greeting(connection.read_line(max_line_size)) else return connection.send("ERR bad\n")
+  if not Station.connect(name) { return connection.send("ERR taken\n") }
+
+  var site = Site { name }
+  connection.send("OK\n")
+  loop {
+    connection.mark_idle()
+    line = connection.read_line(max_line_size)
+    command = parse_command(line) else return connection.send("ERR bad\n")
+    match command {
+      :offer(offer) => connection.send(site.offer(offer))
+      :queue if site.pending.is_empty() => connection.send("ERR empty\n")
+      :queue => site.take_turn(edit connection)
+    }
+  }
+}
+
+fn Site.key(self, offer: Offer) -> MessageKey { MessageKey { site: @name, id: offer.id } }
+
+// Returns the reply.
+fn Site.offer(edit self, offer: Offer) -> Text {
+  progress = match Station.status(@key(offer), offer.label) {
+    :complete => return "HAVE\n"
+    :conflict => return "ERR conflict\n"
+    :unfinished(progress) => progress
+  }
+
+  if @pending.first_where(earlier => earlier.id == offer.id) is some(earlier) {
+    if earlier != offer { return "ERR conflict\n" }
+  } else {
+    if @pending.size >= max_pending { return "ERR many\n" }
+    @pending.push(offer)
+  }
+
+  "OK {progress.received}\n"
+}
+
+fn Site.progress(self, offer: Offer) -> Progress {
+  :unfinished(progress) = Station.status(@key(offer), offer.label)
+    else panic("only this connection changes its site's messages")
+  progress
+}
+
+fn Site.take_turn(edit self, edit connection: Connection) {
+  unsent = @pending.map(offer => @progress(offer))
+  turn = wait_for_window(edit connection, @name, unsent)
+  plan = fragments.plan(unsent, turn.budget)
+  logging.log(:info, "window taken", fields: [("site", "{@name}")], numbers: [
+    ("window", turn.window),
+    ("fragments", plan.size),
+  ])
+
+  var request = "WINDOW {turn.window} {turn.budget} {plan.size}\n"
+  for fragment in plan {
+    request.add("SEND {fragment.id} {fragment.number} {fragment.offset} {fragment.length}\n")
+  }
+
+  connection.send(request)
+}
+
+fn wait_for_window(edit connection: Connection, site: Str, unsent: [Progress]) -> Turn {
+  // A site that has stopped reading mustn't hold up the queue. So its earlier replies go out before
+  // it joins, and it has little time to accept the one that follows.
+  connection.flush()
+
+  byte_count = unsent.sum(message => message.size - message.received)
+  position = Station.join(Place { site, message_count: unsent.size, byte_count })
+  connection.write_timeout = 200ms
+  connection.send("QUEUED {position}\n")
+  connection.flush()
+  connection.write_timeout = none
+
+  connection.mark_idle()
+  waiters.wait_in_queue(
+    edit connection,
+    [site],
+    forever,
+    waiters.WaitOptions {},
+    query => Station.answer_waiter(site, query),
+    _ => Station.take_window(site),
+  ) else fail listener.EndReason.draining
+}
