@@ -32,6 +32,11 @@ fn queue_site(site: Str, message: Str, position: Int) {
   expect send(site, "SITE {site}\n{offer(1, message)}QUEUE\n") == "OK\nOK 0\nQUEUED {position}\n"
 }
 
+// Written from README.md, and not with `Fragment.header`.
+fn fragment(id: u32, number: u16, payload: [u8]) -> List<u8> {
+  concat([id.be_bytes(), number.be_bytes(), u16(payload.size).be_bytes(), payload])
+}
+
 // ## Windows
 
 test "each trail is announced as a numbered window, and logged" with scenarios {
@@ -172,6 +177,113 @@ test "a site's bad line closes the connection" with scenarios {
     expect reply.is_closed()
   })
 }
+
+// ## Fragments
+
+test "a long message takes several windows, and its site queues again for each" with scenarios {
+  with_server(() => {
+    since = checkpoint()
+    queue_site("ridge", "depth=142", 1)
+    queue_site("saddle", "ok", 2)
+    expect operate("TRAIL 14 1500") == "OK 1\n"
+    expect receive("ridge") == "WINDOW 1 14 1\nSEND 1 1 0 6\n"
+    expect send("ridge", fragment(1, 1, "depth=")) == "STORED 1 1\n"
+    expect send("ridge", "{offer(2, "temp=-9")}QUEUE\n") == "OK 0\nQUEUED 2\n"
+    expect operate("QUEUE") == "OK 2\nsaddle messages=1 bytes=2\nridge messages=2 bytes=10\n"
+    expect not since.was_logged("reassembled")
+
+    expect operate("TRAIL 64 1500\nTRAIL 23 1500") == "OK 2\nOK 3\n"
+    expect receive("ridge") == "WINDOW 3 23 2\nSEND 1 2 6 3\nSEND 2 1 0 4\n"
+    expect send("ridge", fragment(1, 2, "142") + fragment(2, 1, "temp"))
+      == "COMPLETE 1\nSTORED 2 1\n"
+    expect send("saddle", fragment(1, 1, "ok")) == "WINDOW 2 64 1\nSEND 1 1 0 2\nCOMPLETE 1\n"
+    expect since.was_logged(`message reassembled site="ridge" id=1 bytes=9 fragments=2`)
+    expect operate("WINDOWS") == """
+      OK 3 announced=3 taken=3
+      1 ridge budget=14 used=14
+      2 saddle budget=64 used=10
+      3 ridge budget=23 used=23
+
+      """
+  })
+}
+
+// Queues a site with one new message, and opens a window for it.
+fn give_window(site: Str, message: Str, budget: Int) {
+  queue_site(site, message, 1)
+  expect operate("TRAIL {budget} 1500").starts_with("OK ")
+  expect receive(site).starts_with("WINDOW ")
+}
+
+test "a site that reconnects carries on after its last whole fragment" with scenarios {
+  with_server(() => {
+    give_window("ridge", "depth=142", 12)
+    expect send("ridge", fragment(1, 1, "dept") + "QUEUE\n") == "STORED 1 1\nQUEUED 1\n"
+    expect operate("TRAIL 64 1500") == "OK 2\n"
+    expect send("ridge", fragment(1, 2, "h=142")[..11]) == "WINDOW 2 64 1\nSEND 1 2 4 5\n"
+    close("ridge")
+
+    expect operate("TRAIL 64 1500") == "OK 3\n"
+    expect send("ridge", "SITE ridge\n{offer(1, "depth=143")}{offer(1, "depth=142")}QUEUE\n")
+      == "OK\nERR conflict\nOK 4\nQUEUED 1\nWINDOW 3 64 1\nSEND 1 2 4 5\n"
+    expect send("ridge", fragment(1, 2, "h=142")) == "COMPLETE 1\n"
+  })
+}
+
+test "a message that's offered again isn't completed again" with scenarios {
+  with_server(() => {
+    since = checkpoint()
+    give_window("ridge", "depth=142", 64)
+    expect send("ridge", fragment(1, 1, "depth=142") + "QUEUE\n") == "COMPLETE 1\nERR empty\n"
+    close("ridge")
+    wait(1s)
+
+    expect send("ridge", "SITE ridge\n{offer(1, "depth=142")}{offer(1, "depth=143")}QUEUE\n")
+      == "OK\nHAVE\nERR conflict\nERR empty\n"
+    expect since.log_lines().count(line => line.contains("message reassembled")) == 1
+  })
+}
+
+test "a fragment that misses its window is asked for again" with scenarios {
+  with_server(() => {
+    give_window("ridge", "depth=142", 64)
+    expect send("ridge", fragment(1, 1, "depth=142")[..10]) == ""
+    wait(1500ms)
+    expect send("ridge", "pth=142QUEUE\n") == "LATE 1 1\nQUEUED 1\n"
+    expect operate("WINDOWS") == "OK 1 announced=1 taken=1\n1 ridge budget=64 used=0\n"
+
+    expect operate("TRAIL 64 1500") == "OK 2\n"
+    expect send("ridge", fragment(1, 1, "depth=142")) == "WINDOW 2 64 1\nSEND 1 1 0 9\nCOMPLETE 1\n"
+  })
+}
+
+test "a fragment that wasn't asked for closes the connection, and counts for nothing"
+    with scenarios {
+  wrong = each(
+    fragment(1, 1, "depth"),
+    fragment(1, 1, "dep"),
+    fragment(1, 2, "dept"),
+    fragment(2, 1, "dept"),
+  )
+  with_server(() => {
+    give_window("ridge", "depth=142", 12)
+    reply = write_bytes("ridge", wrong, 1s)
+    expect reply.bytes() == "ERR bad\n"
+    expect reply.is_closed()
+    expect operate("WINDOWS") == "OK 1 announced=1 taken=1\n1 ridge budget=12 used=0\n"
+    queue_site("ridge", "depth=142", 1)
+  })
+}
+
+test "a message whose bytes don't match its checksum has to be offered again" with scenarios {
+  with_server(() => {
+    give_window("ridge", "depth=142", 64)
+    expect send("ridge", fragment(1, 1, "depth=143") + "QUEUE\n") == "CORRUPT 1\nERR empty\n"
+    expect send("ridge", offer(1, "depth=142")) == "OK 0\n"
+  })
+}
+
+// ## Stopping
 
 test "a shutdown doesn't wait for idle operators or queued sites" with scenarios {
   with_server(() => {

@@ -1,8 +1,10 @@
-// Handles a connection from a site: it gives its name, offers messages, and queues for windows.
+// Handles a connection from a site: it gives its name, offers messages, queues for a window, and
+// then sends the fragments that the master asks for.
 import logging
+import server/config
 import server/listener { Connection }
 import server/waiters
-import ./fragments { MessageId, MessageSize, Progress }
+import ./fragments { Fragment, MessageId, MessageSize, Progress }
 import ./inbox { Label, MessageKey }
 import ./schedule { Place }
 import ./station { Station, Turn }
@@ -16,6 +18,7 @@ const name_bytes = ascii_set_where(c => c is 'a'..='z' | 'A'..='Z' | '0'..='9' |
 
 data Offer { id: MessageId, label: Label }
 type Command = offer(Offer) | queue
+data WrongHeader {}
 
 fn parse_greeting(line: [u8]) -> Text? {
   ["SITE", name] = (try line.utf8()).words().list() else return none
@@ -57,7 +60,9 @@ pub fn handle_connection(edit connection: Connection) {
     match command {
       :offer(offer) => connection.send(site.offer(offer))
       :queue if site.pending.is_empty() => connection.send("ERR empty\n")
-      :queue => site.take_turn(edit connection)
+      :queue => site.take_turn(edit connection) catch WrongHeader(_) {
+        return connection.send("ERR bad\n")
+      }
     }
   }
 }
@@ -103,6 +108,40 @@ fn Site.take_turn(edit self, edit connection: Connection) {
   }
 
   connection.send(request)
+
+  // A fragment is read even if the window has faded, so that the site can stay connected.
+  for fragment in plan {
+    if connection.read_exact(fragments.header_size) != fragment.header() { fail WrongHeader {} }
+    payload = connection.read_exact(fragment.length)
+    if not config.has_memory_for_growth() { fail listener.EndReason.full }
+    connection.send(@deliver(turn.window, fragment, payload))
+  }
+}
+
+// Returns the reply.
+fn Site.deliver(edit self, window: Int, fragment: Fragment, payload: [u8]) -> Text {
+  at = @pending.find_where(offer => offer.id == fragment.id)
+    else panic("a plan has only pending messages")
+  offer = @pending[at]
+  arrival = Station.receive(window, @key(offer), offer.label, fragment.number, payload)
+    else return "LATE {offer.id} {fragment.number}\n"
+
+  fields: List<(LogLine, LogLine)> = [("site", "{@name}"), ("id", "{offer.id}")]
+  match arrival {
+    :stored => "STORED {offer.id} {fragment.number}\n"
+    :completed => {
+      _ = @pending.remove(at)
+      numbers: List<(LogLine, Int)> = [("bytes", offer.label.size), ("fragments", fragment.number)]
+      logging.log(:info, "message reassembled", fields, numbers)
+      "COMPLETE {offer.id}\n"
+    }
+    :corrupt => {
+      _ = @pending.remove(at)
+      logging.warn("message discarded for a wrong checksum", fields)
+      "CORRUPT {offer.id}\n"
+    }
+    :unexpected => panic("a plan carries on from where each message left off")
+  }
 }
 
 fn wait_for_window(edit connection: Connection, site: Str, unsent: [Progress]) -> Turn {

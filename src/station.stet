@@ -14,6 +14,7 @@ pub shared port Station = State {
   answer_waiter,
   take_window,
   status,
+  receive,
   queue,
   usage,
 }
@@ -74,6 +75,28 @@ fn State.wake_front(edit self) {
 
 pub fn State.status(self, key: MessageKey, label: Label) -> inbox.Status {
   @inbox.status(key, label)
+}
+
+// Returns none if the window couldn't carry the fragment, since it had faded.
+pub fn State.receive(
+  edit self,
+  window: Int,
+  key: MessageKey,
+  label: Label,
+  number: Int,
+  payload: [u8],
+) -> inbox.Arrival? {
+  // A fragment reaches the inbox only through its own site's window, and within the budget.
+  claim if result is none { identical(@inbox, old @inbox) }
+  claim if result is not none {
+    (old @schedule).windows.get(window) is some(before)
+      and before.site == key.site
+      and @schedule.windows[window].used == before.used + fragments.header_size + payload.size
+      and @schedule.windows[window].used <= before.budget
+  }
+
+  if not @schedule.carry(window, key.site, payload.size, Clock.monotonic()) { return none }
+  @inbox.add(key, label, number, payload)
 }
 
 // ## What operators see
