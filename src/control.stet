@@ -2,12 +2,20 @@
 import logging
 import server/listener
 import ./fragments { Budget }
+import ./inbox { MessageKey }
 import ./station { Station }
 
 const max_line_size = 256
 const max_trail_ms = 60_000
+const page_size = 1000
 
-type Command = trail(budget: Budget, lasts: Duration) | queue | windows
+type Command =
+  | trail(budget: Budget, lasts: Duration)
+  | queue
+  | windows
+  | partial
+  | messages(after: Size)
+  | read_message(MessageKey)
 
 fn parse_command(line: [u8]) -> Command? {
   match (try line.utf8()).words().list() {
@@ -16,6 +24,11 @@ fn parse_command(line: [u8]) -> Command? {
     }
     ["QUEUE"] => :queue
     ["WINDOWS"] => :windows
+    ["PARTIAL"] => :partial
+    ["MESSAGES"] => :messages(0)
+    ["MESSAGES", after] => :messages(try Size.of(try after.parse_digits(10)))
+    ["READ", site, id] =>
+      :read_message(MessageKey { site, id: try u32.of(try id.parse_digits(10)) })
     else => none
   }
 }
@@ -37,11 +50,14 @@ pub fn handle_connection(edit connection: listener.Connection) {
   }
 }
 
-fn reply_to(command: Command) -> Text {
+fn reply_to(command: Command) -> List<u8> {
   match command {
-    :trail(budget, lasts) => announce(budget, lasts)
-    :queue => list_queue()
-    :windows => list_windows()
+    :trail(budget, lasts) => announce(budget, lasts).into_bytes()
+    :queue => list_queue().into_bytes()
+    :windows => list_windows().into_bytes()
+    :partial => list_partial().into_bytes()
+    :messages(after) => list_complete(after).into_bytes()
+    :read_message(key) => read_message(key)
   }
 }
 
@@ -71,4 +87,26 @@ fn list_windows() -> Text {
   })
 
   listing(lines, " announced={usage.announced_count} taken={usage.taken_count}")
+}
+
+fn list_partial() -> Text {
+  messages = Station.partial_messages().sorted_by(message => (message.key.site[..], message.key.id))
+  listing(messages.map(message => {
+    progress = "received={message.received} fragments={message.fragment_count}"
+    "{message.key.site} {message.key.id} size={message.size} {progress}\n"
+  }))
+}
+
+fn list_complete(after: Size) -> Text {
+  var lines = List<Text>()
+  for at, (key, size) in Station.complete_messages(after, page_size) {
+    lines.push("{after + at + 1} {key.site} {key.id} size={size}\n")
+  }
+
+  listing(lines)
+}
+
+fn read_message(key: MessageKey) -> List<u8> {
+  bytes = Station.message(key) else return copy "ERR missing\n".bytes
+  concat(["OK {bytes.size}\n", bytes, "\n"])
 }

@@ -283,6 +283,42 @@ test "a message whose bytes don't match its checksum has to be offered again" wi
   })
 }
 
+// ## What operators see of messages
+
+test "a message is listed as partial until it's complete, and only then can be read"
+    with scenarios {
+  with_server(() => {
+    give_window("saddle", "a\r\nb\nc", 12)
+    expect send("saddle", fragment(1, 1, "a\r\nb")) == "STORED 1 1\n"
+    give_window("ridge", "depth=142", 10)
+    expect send("ridge", fragment(1, 1, "de")) == "STORED 1 1\n"
+    close("ridge")
+    expect operate("PARTIAL")
+      == "OK 2\nridge 1 size=9 received=2 fragments=1\nsaddle 1 size=6 received=4 fragments=1\n"
+    expect operate("MESSAGES") == "OK 0\n"
+    expect operate("READ saddle 1") == "ERR missing\n"
+
+    expect operate("TRAIL 64 1500") == "OK 3\n"
+    expect send("saddle", concat(["QUEUE\n", fragment(1, 2, "\nc")])).ends_with("COMPLETE 1\n")
+    expect operate("PARTIAL") == "OK 1\nridge 1 size=9 received=2 fragments=1\n"
+    expect operate("MESSAGES") == "OK 1\n1 saddle 1 size=6\n"
+    expect operate("READ saddle 1") == "OK 6\na\r\nb\nc\n"
+  })
+}
+
+test "an operator can ask for just the messages completed since the last one seen" with scenarios {
+  with_server(() => {
+    for site in ["saddle", "ridge"] {
+      give_window(site, "ok", 64)
+      expect send(site, fragment(1, 1, "ok")) == "COMPLETE 1\n"
+    }
+
+    expect operate("MESSAGES 0") == "OK 2\n1 saddle 1 size=2\n2 ridge 1 size=2\n"
+    expect operate("MESSAGES 1") == "OK 1\n2 ridge 1 size=2\n"
+    expect operate("MESSAGES 2\nMESSAGES {1 << 56}") == "OK 0\nOK 0\n"
+  })
+}
+
 // ## Stopping
 
 test "a shutdown doesn't wait for idle operators or queued sites" with scenarios {

@@ -17,6 +17,9 @@ pub shared port Station = State {
   receive,
   queue,
   usage,
+  partial_messages,
+  complete_messages,
+  message,
 }
 
 // Operators have to see the queue's order, which Waiters doesn't show. So the order is the
@@ -112,3 +115,26 @@ pub fn State.usage(self) -> Usage {
     taken_count: @schedule.taken_count,
   }
 }
+
+pub data Summary { key: MessageKey, size: Size, received: Size, fragment_count: Size }
+
+pub fn State.partial_messages(self) -> List<Summary> {
+  @inbox.partial.map((key, message) => Summary {
+    key,
+    size: message.label.size,
+    received: message.bytes.size,
+    fragment_count: message.fragment_count,
+  })
+}
+
+// Skips the first `after` messages that were completed, and returns up to `limit` sizes.
+pub fn State.complete_messages(self, after: Size, limit: Size) -> List<(MessageKey, Size)> {
+  var page = List<(MessageKey, Size)>()
+  for at in after..min(after + limit, @inbox.complete.size) {
+    page.push((@inbox.complete.key_at(at), @inbox.complete.value_at(at).bytes.size))
+  }
+
+  page
+}
+
+pub fn State.message(self, key: MessageKey) -> List<u8>? { @inbox.complete.get(key)?.bytes }
