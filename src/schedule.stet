@@ -12,6 +12,11 @@ pub data Window { budget: Budget, fades_at: MonotonicTime, site: Text? = none, u
 
 pub fn Window.is_open(self, now: MonotonicTime) -> Bool { now < @fades_at }
 
+// Whether it could still carry a fragment.
+fn Window.is_live(self, now: MonotonicTime) -> Bool {
+  @is_open(now) and @budget - @used > fragments.header_size
+}
+
 pub type Schedule {
   pub readonly connected: Set<Text> = Set(),
   pub readonly queue: List<Place> = [],            // earliest first
@@ -69,14 +74,21 @@ pub fn Schedule.join(edit self, take place: Place) {
 
 // ## Windows
 
-// Opens a window and returns its number, or none if `max_windows` are open already.
+// Opens a window and returns its number, or none if `max_windows` are live already.
 pub fn Schedule.announce(edit self, budget: Budget, lasts: Duration, now: MonotonicTime) -> Int? {
   claim if result is some(number) { @windows[number] == Window { budget, fades_at: now + lasts } }
   claim @queue == old @queue
 
+  // No window is forgotten while a site could still use it.
+  claim every number, window in old @windows {
+    if now < window.fades_at and window.used + fragments.header_size < window.budget {
+      @windows.get(number) == window
+    }
+  }
+
   @windows.retain((_, window) => window.is_open(now) or window.site is not none)
   if @windows.size >= max_windows {
-    oldest = try @windows.keys().first_where(number => not @windows[number].is_open(now))
+    oldest = try @windows.keys().first_where(number => not @windows[number].is_live(now))
     @windows.retain((number, _) => number != oldest)
   }
 

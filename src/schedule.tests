@@ -76,3 +76,15 @@ test "the oldest used window is forgotten first, but never one that's open" {
   expect schedule.windows.size == max_windows
   expect schedule.windows.keys()[..2] == [1, 3]
 }
+
+test "a window whose budget is spent makes way for a new one, though it hasn't faded" {
+  var schedule = queued(["a"])
+  now = Clock.monotonic()
+  for _ in 0..max_windows { _ = schedule.announce(18, 1s, now) }
+  expect schedule.take_window("a", now) == 1
+
+  expect schedule.carry(1, "a", 1, now)
+  expect schedule.announce(18, 1s, now) is none
+  expect schedule.carry(1, "a", 1, now)
+  expect schedule.announce(18, 1s, now) == max_windows + 1
+}

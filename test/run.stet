@@ -1,23 +1,147 @@
-// Tries the built server on real sockets. PROGRAM is its path, and PORT is a free port.
+// Tries the built server on real sockets, with the largest sizes and with many sites.
+// PROGRAM is its path, and PORT and the next port are free.
+import crc
 import exec
 import net
+import random
 import settings
+import server/listener { Connection }
+
+const largest_message = 65_535
+const largest_budget = 1_000_000
 
 fn main() {
   program = Env.get("PROGRAM") else panic("PROGRAM isn't set")
   port = settings.port("PORT") else panic("PORT isn't set")
-  command =
-    exec.any_program(program, ["--control", "127.0.0.1:{port}", "--listen", "127.0.0.1:{port + 1}"])
-  :started(server) = exec.start(command, exec.Start { output: :pipe, error: :inherit })
+  arguments: List<Text> = ["--listen", "127.0.0.1:{port}", "--control", "127.0.0.1:{port + 1}"]
+  :started(server) = exec.start(exec.any_program(program, arguments), exec.Start { output: :pipe })
     else panic("the server didn't start")
   var ready = List<u8>()
-  while not ready.contains("for operators") {
+  while not (ready.contains("for operators") and ready.contains("for sites")) {
     ready.extend(Exec.stream(server, :output)?.next() else panic("the server didn't start"))
   }
 
-  operator = net.connect("127.0.0.1", port)
-  operator.add("TRAIL 64 1000\n".bytes)
-  if (operator.next() else []) != "OK 1\n" { panic("the window wasn't announced") }
+  var operator = dial(port + 1)
+  send_the_most_at_once(port, edit operator)
+  send_a_byte_at_a_time(port, edit operator)
+  queue_many_sites(port, edit operator)
 
   if exec.stop(server, :term, 10s) is not :exited(0) { panic("the server didn't stop cleanly") }
+}
+
+type Client { socket: net.Conn, connection: Connection }
+
+fn dial(port: net.Port) -> Client {
+  socket = net.connect("127.0.0.1", port)
+  connection = listener.wrap_outgoing(socket.id(), 30s)
+  Client { socket, connection }
+}
+
+fn Client.line(edit self) -> Text { @connection.read_line(256).utf8_lossy() }
+
+fn Client.ask(edit self, command: Str) -> Text {
+  @connection.send("{command}\n")
+  @line()
+}
+
+fn Client.list(edit self, command: Str) -> List<Text> {
+  count = numbers_in(@ask(command))[0]
+  List.filled_by(count, _ => @line())
+}
+
+fn numbers_in(line: Str) -> List<Int> { line.words().filter_map(word => word.to_int()) }
+
+fn ensure(got: Str, wanted: Str) {
+  if got != wanted {
+    Log.line("wanted {wanted}, but got {got}")
+    panic("a wrong reply")
+  }
+}
+
+// Connects a site and offers its messages. A message's id is its index.
+fn sign_on(port: net.Port, name: Str, messages: [List<u8>]) -> Client {
+  var site = dial(port)
+  ensure(site.ask("SITE {name}"), "OK")
+  for id, bytes in messages {
+    ensure(site.ask("OFFER {id} {bytes.size} {Int(crc.crc32(0, bytes)).hex(8)}"), "OK 0")
+  }
+
+  site
+}
+
+// Opens a window, which `site` has to get, and returns how many messages it completed.
+fn use_window(edit site: Client, edit operator: Client, messages: [List<u8>], budget: Int) -> Int {
+  window = numbers_in(operator.ask("TRAIL {budget} 60000"))[0]
+  announcement = site.line()
+  count = numbers_in(announcement)[2]
+  ensure(announcement, "WINDOW {window} {budget} {count}")
+
+  var burst = List<u8>()
+  for _ in 0..count {
+    [id, number, offset, length] = numbers_in(site.line()) else panic("not a SEND line")
+    burst.put_be32(u32(id))
+    burst.put_be16(u16(number))
+    burst.put_be16(u16(length))
+    burst.extend(messages[id][offset..offset + length])
+  }
+
+  if burst.size > budget { panic("the fragments overrun the window") }
+  site.connection.send(burst)
+  List.filled_by(count, _ => site.line()).count(reply => reply.starts_with("COMPLETE "))
+}
+
+fn ensure_arrived(edit operator: Client, name: Str, messages: [List<u8>]) {
+  for id, bytes in messages {
+    ensure(operator.ask("READ {name} {id}"), "OK {bytes.size}")
+    if operator.connection.read_exact(bytes.size) != bytes { panic("a message was changed") }
+    ensure(operator.line(), "")
+  }
+}
+
+fn noise(seed: Int, size: Int) -> List<u8> {
+  var rng = random.new(u64(seed))
+  List.filled_by(size, _ => u8(rng.below(256)))
+}
+
+fn send_the_most_at_once(port: net.Port, edit operator: Client) {
+  messages = List.filled_by(1000, seed => noise(seed, largest_message))
+  var site = sign_on(port, "bulk", messages), completed = 0
+  ensure(site.ask("OFFER 1000 1 0"), "ERR many")
+  while completed < messages.size {
+    ensure(site.ask("QUEUE"), "QUEUED 1")
+    completed += use_window(edit site, edit operator, messages, largest_budget)
+  }
+
+  ensure_arrived(edit operator, "bulk", messages)
+}
+
+fn send_a_byte_at_a_time(port: net.Port, edit operator: Client) {
+  messages: List<List<u8>> = [noise(1, largest_message)]
+  var site = sign_on(port, "faint", messages)
+  for number in 1..=largest_message {
+    ensure(site.ask("QUEUE"), "QUEUED 1")
+    completed = use_window(edit site, edit operator, messages, 9)
+    if (completed == 1) != (number == largest_message) { panic("completed at the wrong time") }
+  }
+
+  ensure_arrived(edit operator, "faint", messages)
+}
+
+fn queue_many_sites(port: net.Port, edit operator: Client) {
+  messages: List<List<u8>> = [noise(2, 100)]
+  var sites = List<Client>()
+  for i in 0..500 {
+    var site = sign_on(port, "site-{i}", messages)
+    ensure(site.ask("QUEUE"), "QUEUED {i + 1}")
+    sites.push(site)
+  }
+
+  // The front half disconnects, and the rest are served in order.
+  sites.remove_range(0, 250)
+  for edit site in sites { _ = use_window(edit site, edit operator, messages, 58) }
+
+  ensure("{operator.list("QUEUE").size} queued", "0 queued")
+  ensure("{operator.list("PARTIAL").size} partial", "250 partial")
+  ensure("{operator.list("MESSAGES").size} on a page", "1000 on a page")
+  ensure(operator.list("MESSAGES 1000").join(","), "1001 faint 0 size=65535")
 }
