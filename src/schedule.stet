@@ -29,12 +29,14 @@ pub type Schedule {
     number <= @announced_count and window.used <= window.budget
   }
 
-  // A window never passes from one site to another, and its number is never used again.
+  // A window never passes from one site to another or gets back what it has spent, and its number
+  // is never used again.
   claim every method {
     @announced_count >= old @announced_count and every number, window in @windows {
       number > old @announced_count
         or ((old @windows).get(number) is some(before)
           and window.budget == before.budget
+          and window.used >= before.used
           and (before.site is none or window.site == before.site))
     }
   }
