@@ -17,3 +17,21 @@
 5. A site that disconnects loses its place, and rejoins at the back.
 6. A message is never reported complete before all of its fragments have arrived.
 7. A message is never reported complete twice.
+
+## Other rules
+- A site's messages go in the order that it offered them. One that would fit a whole window is still
+  split if only part of it fits in the room that's left, so that no airtime is wasted.
+- The budget covers what a site sends in its window. Commands and the master's replies are free.
+- A site has one window for each time that it queues, and then goes to the back.
+- Windows may overlap, and the oldest free one goes first. One that opens on an empty queue can be
+  taken until it fades.
+- A window stays with its site, even if that site then disconnects or sends nothing.
+- A fragment counts only if all of it arrives before its window fades.
+- A queued site may wait for as long as it takes. Otherwise a site is disconnected after 60 s of
+  silence. An operator may stay silent after one valid command.
+- A queued site that closes only its sending side has disconnected. So has one that leaves so many
+  replies unread that it can't be sent `QUEUED` within 200 ms.
+- A site whose link dies without a close keeps its place and its name until TCP notices, or until it
+  has been silent for 60 s after its turn.
+- Partial and complete messages are kept until the server stops. Once memory is short, every fragment
+  gets `ERR full`.
