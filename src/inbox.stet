@@ -1,4 +1,7 @@
 // Rejoins fragments into messages, and keeps the messages that are complete.
+// It runs inside the shared state, where a panic would end the whole server.
+must only panic explicitly
+
 import crc
 import ./fragments { MessageId, MessageSize, Progress }
 

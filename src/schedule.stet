@@ -1,4 +1,7 @@
 // The queue of sites, and the radio windows that they take in turn.
+// It runs inside the shared state, where a panic would end the whole server.
+must only panic explicitly
+
 import ./fragments { Budget }
 
 // How many windows are remembered, whether they're still open or were used.
