@@ -28,6 +28,15 @@ pub type Schedule {
   pub readonly taken_count: Int = 0,
 }
   claim every place in @queue { @connected.has(place.site) }
+
+  // A site has one place in the queue at most.
+  claim every i, place in @queue {
+    every j in 0..i { @queue[j].site != place.site }
+  }
+
+  // The queue changes only when a site joins it, leaves it or takes its turn.
+  claim every method except [join, disconnect, take_window] { @queue == old @queue }
+
   claim every number, window in @windows {
     number <= @announced_count and window.used <= window.budget
   }
@@ -56,25 +65,39 @@ pub fn new() -> Schedule { Schedule {} }
 // Returns false if a site of that name is connected already.
 pub fn Schedule.connect(edit self, site: Str) -> Bool {
   claim result == not (old @connected).has(site)
-  claim @queue == old @queue
+  claim every name: Text {
+    @connected.has(name) == (name == site or (old @connected).has(name))
+  }
 
   @connected.add(site)
 }
 
 pub fn Schedule.disconnect(edit self, site: Str) {
-  // The site loses its place, and the others keep their order.
-  claim not @connected.has(site)
+  // The site loses its place and its name, and the others keep theirs, in the same order.
+  claim every name: Text {
+    @connected.has(name) == (name != site and (old @connected).has(name))
+  }
+
   claim @queue == (old @queue).filter(place => place.site != site)
 
   @queue.retain(place => place.site != site)
   @connected.swap_remove(site)
 }
 
-pub fn Schedule.join(edit self, take place: Place) {
-  claim @queue == old @queue + [old place]
+// Whether `site` is connected, and isn't in the queue already.
+pub spec fn Schedule.may_join(self, site: Str) -> Bool {
+  @connected.has(site) and every place in @queue { place.site != site }
+}
 
-  if not @connected.has(place.site) { panic("a site connects before it queues") }
+// Puts a site at the back of the queue, or returns false if it may not join.
+pub fn Schedule.join(edit self, take place: Place) -> Bool {
+  claim result == (old self).may_join(old place.site)
+  claim @queue == if result { old @queue + [old place] } else { old @queue }
+
+  is_queued = @queue.any(earlier => earlier.site == place.site)
+  if is_queued or not @connected.has(place.site) { return false }
   @queue.push(place)
+  true
 }
 
 // ## Windows
@@ -82,7 +105,6 @@ pub fn Schedule.join(edit self, take place: Place) {
 // Opens a window and returns its number, or none if `max_windows` are live already.
 pub fn Schedule.announce(edit self, budget: Budget, lasts: Duration, now: MonotonicTime) -> Int? {
   claim if result is some(number) { @windows[number] == Window { budget, fades_at: now + lasts } }
-  claim @queue == old @queue
 
   // No window is forgotten while a site could still use it.
   claim every number, window in old @windows {
@@ -148,8 +170,6 @@ pub fn Schedule.carry(edit self, number: Int, site: Str, length: Size, now: Mono
   claim if result {
     @windows[number].used == (old @windows)[number].used + fragments.header_size + length
   }
-
-  claim @queue == old @queue
 
   edit window = @windows.get(number) else return false
   used = window.used + fragments.header_size + length

@@ -1,6 +1,8 @@
+fn place_of(site: Str) -> Place { Place { site, message_count: 1, byte_count: 10 } }
+
 fn Schedule.arrive(edit self, site: Str) {
   expect @connect(site)
-  @join(Place { site, message_count: 1, byte_count: 10 })
+  expect @join(place_of(site))
 }
 
 fn queued(sites: [Str]) -> Schedule {
@@ -36,6 +38,17 @@ test "a site that disconnects rejoins at the back" {
   schedule.disconnect("a")
   schedule.arrive("a")
   expect schedule.queue.map(place => place.site) == ["b", "c", "a"]
+}
+
+test "only a connected site joins the queue, and not again until it has had its turn" {
+  var schedule = queued(["a", "b"])
+  expect not schedule.join(place_of(each("a", "b", "stranger")))
+
+  now = Clock.monotonic()
+  _ = schedule.announce(64, 1s, now)
+  expect schedule.take_window("a", now) == 1
+  expect schedule.join(place_of("a"))
+  expect schedule.queue.map(place => place.site) == ["b", "a"]
 }
 
 test "a window can be taken until it fades, and isn't passed on if its site leaves" {

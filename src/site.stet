@@ -151,6 +151,7 @@ fn wait_for_window(edit connection: Connection, site: Str, unsent: [Progress]) -
 
   byte_count = unsent.sum(message => message.size - message.received)
   position = Station.join(Place { site, message_count: unsent.size, byte_count })
+    else panic("a site is connected, and has left the queue, before it queues again")
   connection.write_timeout = 200ms
   connection.send("QUEUED {position}\n")
   connection.flush()

@@ -41,10 +41,9 @@ pub fn State.disconnect(edit self, site: Str) {
   @wake_front()
 }
 
-// Returns the site's position in the queue, counting from 1.
-pub fn State.join(edit self, take place: Place) -> Size {
-  @schedule.join(place)
-  @schedule.queue.size
+// Returns the site's position in the queue, counting from 1, or none if it may not join.
+pub fn State.join(edit self, take place: Place) -> Size? {
+  if @schedule.join(place) { @schedule.queue.size } else { none }
 }
 
 pub fn State.announce(edit self, budget: Budget, lasts: Duration) -> Int? {
