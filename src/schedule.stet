@@ -38,16 +38,24 @@ pub type Schedule {
   claim every method except [join, disconnect, take_window] { @queue == old @queue }
 
   claim every number, window in @windows {
-    number <= @announced_count and window.used <= window.budget
+    number <= @announced_count
+      and window.used <= window.budget
+      and (window.site is not none or window.used == 0)
   }
 
-  // A window never passes from one site to another or gets back what it has spent, and its number
-  // is never used again.
+  // Windows are kept in the order that they were announced.
+  claim every i, entry in @windows.entry_list() {
+    every j in 0..i { @windows.entry_list()[j].key < entry.key }
+  }
+
+  // A window never passes from one site to another, lasts longer or gets back what it has spent,
+  // and its number is never used again.
   claim every method {
     @announced_count >= old @announced_count and every number, window in @windows {
       number > old @announced_count
         or ((old @windows).get(number) is some(before)
           and window.budget == before.budget
+          and window.fades_at == before.fades_at
           and window.used >= before.used
           and (before.site is none or window.site == before.site))
     }
@@ -104,7 +112,18 @@ pub fn Schedule.join(edit self, take place: Place) -> Bool {
 
 // Opens a window and returns its number, or none if `max_windows` are live already.
 pub fn Schedule.announce(edit self, budget: Budget, lasts: Duration, now: MonotonicTime) -> Int? {
-  claim if result is some(number) { @windows[number] == Window { budget, fades_at: now + lasts } }
+  claim if result is some(number) {
+    number == old @announced_count + 1
+      and number == @announced_count
+      and @windows[number] == Window { budget, fades_at: now + lasts }
+  }
+
+  // A trail is turned away only if the limit is reached, and every window could still be used.
+  claim if result is none {
+    @windows.size >= max_windows and every _, window in @windows {
+      now < window.fades_at and window.used + fragments.header_size < window.budget
+    }
+  }
 
   // No window is forgotten while a site could still use it.
   claim every number, window in old @windows {
@@ -124,8 +143,27 @@ pub fn Schedule.announce(edit self, budget: Budget, lasts: Duration, now: Monoto
   @announced_count
 }
 
+// Whether `site` is at the front of the queue, and some window is open and free.
+pub spec fn Schedule.is_turn_of(self, site: Str, now: MonotonicTime) -> Bool {
+  @queue.first()?.site == site and any _, window in @windows { is_free(window, now) }
+}
+
+// Whether window `number` is open and free, and none that was announced before it is.
+pub spec fn Schedule.is_oldest_free(self, number: Int, now: MonotonicTime) -> Bool {
+  @windows.has(number)
+    and is_free(@windows[number], now)
+    and every other, window in @windows { other >= number or not is_free(window, now) }
+}
+
+spec fn is_free(window: Window, now: MonotonicTime) -> Bool {
+  window.site is none and now < window.fades_at
+}
+
 // The number of the window that `site` could take now.
 pub fn Schedule.window_for(self, site: Str, now: MonotonicTime) -> Int? {
+  claim (result is not none) == @is_turn_of(site, now)
+  claim if result is some(number) { @is_oldest_free(number, now) }
+
   if @queue.first()?.site != site { return none }
   for number, window in @windows {
     if window.site is none and window.is_open(now) { return number }
@@ -137,20 +175,20 @@ pub fn Schedule.window_for(self, site: Str, now: MonotonicTime) -> Int? {
 // Gives `site` a window if it's that site's turn, and returns the window's number.
 pub fn Schedule.take_window(edit self, site: Str, now: MonotonicTime) -> Int? {
   // The earliest queued site gets a window whenever one is free, and no other site ever does.
-  claim (result is not none)
-    == ((old @queue).first()?.site == site
-      and any _, window in old @windows { window.site is none and now < window.fades_at })
+  claim (result is not none) == (old self).is_turn_of(site, now)
+
+  // It gets the oldest free window, with all of its budget, and leaves the queue.
   claim if result is some(number) {
     @connected.has(site)
-      and (old @windows)[number].site is none
-      and now < @windows[number].fades_at
-      and @windows[number].site == site
+      and (old self).is_oldest_free(number, now)
+      and @windows[number] == Window { ..(old @windows)[number], site, used: 0 }
       and @queue == (old @queue)[1..]
+      and @taken_count == old @taken_count + 1
   }
 
-  claim if result is none { @queue == old @queue }
-  claim every number, window in @windows {
-    result == number or (old @windows).get(number) == window
+  claim if result is none { identical(self, old self) }
+  claim every other: Int {
+    result == other or @windows.get(other) == (old @windows).get(other)
   }
 
   number = try @window_for(site, now)
@@ -169,6 +207,11 @@ pub fn Schedule.carry(edit self, number: Int, site: Str, length: Size, now: Mono
       and window.used + fragments.header_size + length <= window.budget)
   claim if result {
     @windows[number].used == (old @windows)[number].used + fragments.header_size + length
+  }
+
+  // No other window pays for it, and a fragment that's refused costs nothing.
+  claim every other: Int {
+    (result and other == number) or @windows.get(other) == (old @windows).get(other)
   }
 
   edit window = @windows.get(number) else return false

@@ -32,6 +32,18 @@ test "overlapping windows go to the queue in order, one site each" {
   expect schedule.take_window("c", now) is none
 }
 
+test "the oldest free window goes first, even if a later one is larger or fades sooner" {
+  var schedule = queued(["a", "b", "c"])
+  now = Clock.monotonic()
+  _ = schedule.announce(64, 1ms, now)
+  _ = schedule.announce(9, 60s, now)
+  _ = schedule.announce(64, 2s, now)
+
+  // This one forgets the first, which has faded, and that mustn't disturb the order.
+  _ = schedule.announce(1000, 1s, now + 1ms)
+  for i, site in ["a", "b", "c"] { expect schedule.take_window(site, now + 1ms) == i + 2 }
+}
+
 test "a site that disconnects rejoins at the back" {
   var schedule = queued(["a", "b", "c"])
   expect not schedule.connect("a")
