@@ -48,23 +48,28 @@ pub type Schedule {
     every j in 0..i { @windows.entry_list()[j].key < entry.key }
   }
 
-  // A window never passes from one site to another, lasts longer or gets back what it has spent,
-  // and its number is never used again.
-  claim every method {
-    @announced_count >= old @announced_count and every number, window in @windows {
-      number > old @announced_count
-        or ((old @windows).get(number) is some(before)
-          and window.budget == before.budget
-          and window.fades_at == before.fades_at
-          and window.used >= before.used
-          and (before.site is none or window.site == before.site))
-    }
-  }
+  claim every method { @keeps_windows_of(old self) }
 
   // Waiting for a turn is the only way to get a window.
-  claim every method except [take_window] {
-    every number, window in @windows { window.site == (old @windows).get(number)?.site }
+  claim every method except [take_window] { @keeps_holders_of(old self) }
+
+// No window has passed from one site to another, been made to last longer or got back what it had
+// spent, and no number has been used again.
+pub spec fn Schedule.keeps_windows_of(self, earlier: Schedule) -> Bool {
+  @announced_count >= earlier.announced_count and every number, window in @windows {
+    number > earlier.announced_count
+      or (earlier.windows.get(number) is some(before)
+        and window.budget == before.budget
+        and window.fades_at == before.fades_at
+        and window.used >= before.used
+        and (before.site is none or window.site == before.site))
   }
+}
+
+// No site has been given a window.
+pub spec fn Schedule.keeps_holders_of(self, earlier: Schedule) -> Bool {
+  every number, window in @windows { window.site == earlier.windows.get(number)?.site }
+}
 
 pub fn new() -> Schedule { Schedule {} }
 

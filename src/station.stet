@@ -29,26 +29,58 @@ pub type State {
   pub readonly inbox: Inbox = inbox.new(),
   waiting: Waiters = Waiters.new(),
 }
+  // The schedule's rules hold across the station's methods too, so none of them can swap it.
+  claim every method { @schedule.keeps_windows_of(old @schedule) }
+  claim every method except [take_window] { @schedule.keeps_holders_of(old @schedule) }
+  claim every method except [join, disconnect, take_window] {
+    @schedule.queue == old @schedule.queue
+  }
 
 pub fn new() -> State { State {} }
 
 // ## Taking turns
 
-pub fn State.connect(edit self, site: Str) -> Bool { @schedule.connect(site) }
+pub fn State.connect(edit self, site: Str) -> Bool {
+  claim result == not (old @schedule).connected.has(site)
+  claim @schedule.connected.has(site)
+
+  @schedule.connect(site)
+}
 
 pub fn State.disconnect(edit self, site: Str) {
+  // The site loses its place and its name, and the others keep their order.
+  claim not @schedule.connected.has(site)
+  claim @schedule.queue == (old @schedule).queue.filter(place => place.site != site)
+  claim @has_woken_front()
+
   @schedule.disconnect(site)
-  @wake_front()
+  @wake_front(Clock.monotonic())
 }
 
 // Returns the site's position in the queue, counting from 1, or none if it may not join.
 pub fn State.join(edit self, take place: Place) -> Size? {
+  claim (result is not none) == (old @schedule).may_join(old place.site)
+  claim if result is none { @schedule.queue == old @schedule.queue }
+  claim if result is some(position) {
+    @schedule.queue == old @schedule.queue + [old place] and position == @schedule.queue.size
+  }
+
   if @schedule.join(place) { @schedule.queue.size } else { none }
 }
 
 pub fn State.announce(edit self, budget: Budget, lasts: Duration) -> Int? {
-  number = @schedule.announce(budget, lasts, Clock.monotonic())
-  @wake_front()
+  // The window has the trail's budget, and lasts as long as the trail, from now.
+  claim if result is some(number) {
+    last Clock.monotonic returned now
+      and @schedule.windows.get(number) == Window { budget, fades_at: now + lasts }
+  }
+
+  claim if result is none { @schedule.windows.size >= schedule.max_windows }
+  claim @has_woken_front()
+
+  now = Clock.monotonic()
+  number = @schedule.announce(budget, lasts, now)
+  @wake_front(now)
   number
 }
 
@@ -60,17 +92,48 @@ pub fn State.answer_waiter(edit self, site: Str, query: waiters.Query) -> waiter
 pub data Turn { window: Int, budget: Budget }
 
 pub fn State.take_window(edit self, site: Str) -> Turn? {
-  window = try @schedule.take_window(site, Clock.monotonic())
+  // A site gets a turn just when it's at the front of the queue and a window is free.
+  claim last Clock.monotonic returned now
+    and (result is not none) == (old @schedule).is_turn_of(site, now)
+  claim if result is none { identical(@schedule, old @schedule) }
+
+  // The turn names the oldest free window, which is now this site's, and has that window's budget,
+  // none of which is spent.
+  claim if result is some(turn) {
+    last Clock.monotonic returned now
+      and (old @schedule).is_oldest_free(turn.window, now)
+      and @schedule.windows[turn.window].site == site
+      and @schedule.windows[turn.window].budget == turn.budget
+      and @schedule.windows[turn.window].used == 0
+      and @schedule.queue == (old @schedule).queue[1..]
+  }
+
+  // The site takes no other window.
+  claim every other: Int {
+    result?.window == other or @schedule.windows.get(other) == (old @schedule).windows.get(other)
+  }
+
+  claim if result is not none { @has_woken_front() }
+
+  now = Clock.monotonic()
+  window = try @schedule.take_window(site, now)
   turn = Turn { window, budget: @schedule.windows[window].budget }
-  @wake_front()  // Another window may be open too.
+  @wake_front(now)  // Another window may be open too.
   turn
 }
 
-fn State.wake_front(edit self) {
+// Whether this call woke the site at the front, if it left that site with a window to take. A site
+// that isn't woken notices up to a second late, when the trail may have faded.
+spec fn State.has_woken_front(self) -> Bool {
+  last Clock.monotonic returned now
+    and if @schedule.queue.first() is some(front) and @schedule.is_turn_of(front.site, now) {
+      any Waiters.wake(_, key, available) returned _ { key == front.site.bytes and available > 0 }
+    }
+}
+
+fn State.wake_front(edit self, now: MonotonicTime) {
   front = @schedule.queue.first() else return
-  if @schedule.window_for(front.site, Clock.monotonic()) is not none {
-    @waiting.wake(front.site, 1)
-  }
+  if @schedule.window_for(front.site, now) is not none { @waiting.wake(front.site, 1) }
 }
 
 // ## Messages
