@@ -22,6 +22,7 @@ pub data Fragment { id: MessageId, number: MessageSize, offset: Size, length: Me
 // The bytes that a site sends ahead of the fragment's own.
 pub fn Fragment.header(self) -> List<u8> {
   claim result.size == header_size
+  claim result.be32(0) == @id and result.be16(4) == u16(@number) and result.be16(6) == u16(@length)
 
   var header = List<u8>()
   header.put_be32(@id)
@@ -38,7 +39,7 @@ pub spec fn continues(fragment: Fragment, message: Progress) -> Bool {
     and fragment.offset + fragment.length <= message.size
 }
 
-spec fn airtime(fragments: [Fragment]) -> Int {
+pub spec fn airtime(fragments: [Fragment]) -> Int {
   fragments.sum(fragment => header_size + fragment.length)
 }
 

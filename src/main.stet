@@ -10,6 +10,10 @@ import ./control
 import ./site
 import ./station { Station }
 
+// Nothing goes around the claims on a site's turn.
+claim never uses Station.take_window except [site.Site.take_turn]
+claim never uses Station.receive except [site.Site.take_turn]
+
 data Options is cli.Cli {
   listen: net.Address,   // where sites connect
   control: net.Address,  // where operators and the trail detector connect

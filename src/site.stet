@@ -94,6 +94,31 @@ fn Site.progress(self, offer: Offer) -> Progress {
 }
 
 fn Site.take_turn(edit self, edit connection: Connection) {
+  // The fragments are planned for the budget of the window that this site took.
+  claim before fragments.plan(_, budget) {
+    last Station.take_window(site) returned some(taken)
+      and site == old @name
+      and budget == taken.budget
+  }
+
+  // The site is told of that window and budget, and is asked only for fragments that fit it.
+  claim before send_request(_, told, asked) {
+    last Station.take_window(_) returned some(taken)
+      and told == taken
+      and fragments.airtime(asked) <= taken.budget
+  }
+
+  // Just the bytes that it sent are counted against that window, and stored under its own name.
+  claim before Station.receive(_, _, _, _, payload) {
+    last Connection.read_exact returned sent and payload == sent
+  }
+
+  claim before Station.receive(window, key, _, _, _) {
+    last Station.take_window(_) returned some(taken)
+      and window == taken.window
+      and key.site == old @name
+  }
+
   unsent = @pending.map(offer => @progress(offer))
   turn = wait_for_window(edit connection, @name, unsent)
   plan = fragments.plan(unsent, turn.budget)
@@ -102,12 +127,7 @@ fn Site.take_turn(edit self, edit connection: Connection) {
     ("fragments", plan.size),
   ])
 
-  var request = "WINDOW {turn.window} {turn.budget} {plan.size}\n"
-  for fragment in plan {
-    request.add("SEND {fragment.id} {fragment.number} {fragment.offset} {fragment.length}\n")
-  }
-
-  connection.send(request)
+  send_request(edit connection, turn, plan)
 
   // A fragment is read even if the window has faded, so that the site can stay connected.
   for fragment in plan {
@@ -116,6 +136,23 @@ fn Site.take_turn(edit self, edit connection: Connection) {
     if not config.has_memory_for_growth() { fail listener.EndReason.full }
     connection.send(@deliver(turn.window, fragment, payload))
   }
+}
+
+fn send_request(edit connection: Connection, turn: Turn, plan: [Fragment]) {
+  claim before Connection.send(_, bytes) {
+    sends =
+      plan.flat_map(part => "SEND {part.id} {part.number} {part.offset} {part.length}\n".bytes)
+    bytes == "WINDOW {turn.window} {turn.budget} {plan.size}\n" + sends
+  }
+
+  claim Connection.send called
+
+  var request = "WINDOW {turn.window} {turn.budget} {plan.size}\n"
+  for fragment in plan {
+    request.add("SEND {fragment.id} {fragment.number} {fragment.offset} {fragment.length}\n")
+  }
+
+  connection.send(request)
 }
 
 // Returns the reply.
