@@ -23,6 +23,9 @@ pub type Inbox {
 }
   claim every key, _ in @partial { not @complete.has(key) }
 
+  // A complete message has the checksum that its site gave for it.
+  claim every _, message in @complete { crc.crc32_of(0, message.bytes) == message.label.checksum }
+
   // A complete message is never forgotten or changed, so it can't be completed again.
   claim every method {
     every key, message in old @complete { @complete.get(key) == message }
@@ -35,6 +38,16 @@ pub type Status = unfinished(Progress) | complete | conflict
 
 pub fn Inbox.status(self, key: MessageKey, label: Label) -> Status {
   claim (result is :complete) == (@complete.get(key)?.label == label)
+  claim (result is :conflict)
+    == ((@complete.get(key)?.label else @partial.get(key)?.label else label) != label)
+
+  // An unfinished message carries on after the bytes and the fragments that have arrived.
+  claim if result is :unfinished(progress) {
+    progress.id == key.id
+      and progress.size == label.size
+      and progress.received == @received(key).size
+      and progress.fragment_count == (@partial.get(key)?.fragment_count else 0)
+  }
 
   if @complete.get(key) is some(message) {
     return if message.label == label { :complete } else { :conflict }
@@ -66,15 +79,35 @@ pub fn Inbox.add(edit self, key: MessageKey, label: Label, number: Int, payload:
       and ((old @partial).get(key)?.label else label) == label
       and number == ((old @partial).get(key)?.fragment_count else 0) + 1
       and 0 < payload.size <= label.size - (old self).received(key).size)
-  claim if result is :stored { @received(key) == (old self).received(key) + payload }
+  claim if result is :stored {
+    @received(key) == (old self).received(key) + payload
+      and @partial[key].label == label
+      and @partial[key].fragment_count == number
+  }
+
   claim if result is :unexpected { identical(self, old self) }
 
   // A message is reported complete just when it's first whole.
   claim (result is :completed) == (@complete.has(key) and not (old @complete).has(key))
   claim if result is :completed {
     @complete[key].bytes == (old self).received(key) + payload
+      and @complete[key].label == label
       and @complete[key].bytes.size == label.size
   }
+
+  // The checksum alone decides whether a whole message is kept.
+  claim if result is not :unexpected {
+    joined = (old self).received(key) + payload
+    is_whole = joined.size == label.size
+    is_intact = crc.crc32_of(0, joined) == label.checksum
+    (result is :completed) == (is_whole and is_intact)
+      and (result is :corrupt) == (is_whole and not is_intact)
+  }
+
+  // Nothing else loses a byte that has arrived, and a discarded message can be sent afresh.
+  claim result is :corrupt
+    or (old self).received(key).is_prefix_of(@complete.get(key)?.bytes else @received(key))
+  claim if result is :corrupt { not @partial.has(key) and not @complete.has(key) }
 
   // No other message is touched.
   claim every other: MessageKey {
