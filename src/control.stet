@@ -98,12 +98,9 @@ fn list_partial() -> Text {
 }
 
 fn list_complete(after: Size) -> Text {
-  var lines = List<Text>()
-  for at, (key, size) in Station.complete_messages(after, page_size) {
-    lines.push("{after + at + 1} {key.site} {key.id} size={size}\n")
-  }
-
-  listing(lines)
+  listing(Station.complete_messages(after, page_size).map(message => {
+    "{message.number} {message.key.site} {message.key.id} size={message.size}\n"
+  }))
 }
 
 fn read_message(key: MessageKey) -> List<u8> {

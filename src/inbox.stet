@@ -26,10 +26,14 @@ pub type Inbox {
   // A complete message has the checksum that its site gave for it.
   claim every _, message in @complete { crc.crc32_of(0, message.bytes) == message.label.checksum }
 
-  // A complete message is never forgotten or changed, so it can't be completed again.
-  claim every method {
-    every key, message in old @complete { @complete.get(key) == message }
-  }
+  claim every method { @keeps_complete_of(old self) }
+
+// No complete message has been forgotten or changed, so none can be completed again. Each has kept
+// its position too, which gives it its number.
+pub spec fn Inbox.keeps_complete_of(self, earlier: Inbox) -> Bool {
+  earlier.complete.entry_list().is_prefix_of(@complete.entry_list())
+    and every key, message in earlier.complete { @complete.get(key) == message }
+}
 
 pub fn new() -> Inbox { Inbox {} }
 

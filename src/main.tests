@@ -319,6 +319,22 @@ test "an operator can ask for just the messages completed since the last one see
   })
 }
 
+test "a message is numbered when it's completed, and keeps that number" with scenarios {
+  with_server(() => {
+    give_window("ridge", "depth=142", 12)
+    expect send("ridge", fragment(1, 1, "dept")) == "STORED 1 1\n"
+    give_window("saddle", "ok", 64)
+    expect send("saddle", fragment(1, 1, "ok")) == "COMPLETE 1\n"
+    expect operate("MESSAGES") == "OK 1\n1 saddle 1 size=2\n"
+
+    // This one was begun earlier, and its site's name comes first.
+    expect operate("TRAIL 64 1500") == "OK 3\n"
+    expect send("ridge", concat(["QUEUE\n", fragment(1, 2, "h=142")])).ends_with("COMPLETE 1\n")
+    close("saddle")
+    expect operate("MESSAGES") == "OK 2\n1 saddle 1 size=2\n2 ridge 1 size=9\n"
+  })
+}
+
 // ## Stopping
 
 test "a shutdown doesn't wait for idle operators or queued sites" with scenarios {

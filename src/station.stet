@@ -36,6 +36,10 @@ pub type State {
     @schedule.queue == old @schedule.queue
   }
 
+  // So do the inbox's, and only a fragment changes it.
+  claim every method { @inbox.keeps_complete_of(old @inbox) }
+  claim every method except [receive] { identical(@inbox, old @inbox) }
+
 pub fn new() -> State { State {} }
 
 // ## Taking turns
@@ -189,14 +193,33 @@ pub fn State.partial_messages(self) -> List<Summary> {
   })
 }
 
-// Skips the first `after` messages that were completed, and returns up to `limit` sizes.
-pub fn State.complete_messages(self, after: Size, limit: Size) -> List<(MessageKey, Size)> {
-  var page = List<(MessageKey, Size)>()
+// `number` counts from 1, in the order that messages were completed.
+pub data Listed { number: Int, key: MessageKey, size: Size }
+
+// Returns up to `limit` of the messages whose numbers are above `after`.
+pub fn State.complete_messages(self, after: Size, limit: Size) -> List<Listed> {
+  // An operator who asks for those after the last one seen misses none, and sees none again.
+  claim result.size == min(limit, max(@inbox.complete.size - after, 0))
+  claim every i, listed in result {
+    entry = @inbox.complete.entry_list()[after + i]
+    listed.number == after + i + 1
+      and listed.key == entry.key
+      and listed.size == entry.value.bytes.size
+  }
+
+  var page = List<Listed>()
   for at in after..min(after + limit, @inbox.complete.size) {
-    page.push((@inbox.complete.key_at(at), @inbox.complete.value_at(at).bytes.size))
+    size = @inbox.complete.value_at(at).bytes.size
+    page.push(Listed { number: at + 1, key: @inbox.complete.key_at(at), size })
   }
 
   page
 }
 
-pub fn State.message(self, key: MessageKey) -> List<u8>? { @inbox.complete.get(key)?.bytes }
+pub fn State.message(self, key: MessageKey) -> List<u8>? {
+  // A message can be read just when it's complete.
+  claim (result is not none) == @inbox.complete.has(key)
+  claim if result is some(bytes) { bytes == @inbox.complete[key].bytes }
+
+  @inbox.complete.get(key)?.bytes
+}
