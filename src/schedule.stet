@@ -203,13 +203,23 @@ pub fn Schedule.take_window(edit self, site: Str, now: MonotonicTime) -> Int? {
   number
 }
 
+// Whether window `number` is this site's, is still open, and has room for a fragment of `length`.
+pub spec fn Schedule.can_carry(
+  self,
+  number: Int,
+  site: Str,
+  length: Int,
+  now: MonotonicTime,
+) -> Bool {
+  @windows.get(number) is some(window)
+    and window.site == site
+    and now < window.fades_at
+    and window.used + fragments.header_size + length <= window.budget
+}
+
 // Counts a fragment of `length` bytes against a window, or returns false if it can't be carried.
 pub fn Schedule.carry(edit self, number: Int, site: Str, length: Size, now: MonotonicTime) -> Bool {
-  claim result
-    == ((old @windows).get(number) is some(window)
-      and window.site == site
-      and now < window.fades_at
-      and window.used + fragments.header_size + length <= window.budget)
+  claim result == (old self).can_carry(number, site, length, now)
   claim if result {
     @windows[number].used == (old @windows)[number].used + fragments.header_size + length
   }

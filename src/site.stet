@@ -157,6 +157,17 @@ fn send_request(edit connection: Connection, turn: Turn, plan: [Fragment]) {
 
 // Returns the reply.
 fn Site.deliver(edit self, window: Int, fragment: Fragment, payload: [u8]) -> Text {
+  // The reply says what became of the fragment, so a site hears COMPLETE only as its message is.
+  claim Station.receive.calls.size <= 1
+  claim last Station.receive(_, key, _, number, _) returned outcome
+    and (key.id, number) == (fragment.id, fragment.number)
+    and result == match outcome {
+      none => "LATE {fragment.id} {fragment.number}\n"
+      some(:stored) => "STORED {fragment.id} {fragment.number}\n"
+      some(:completed) => "COMPLETE {fragment.id}\n"
+      some(:corrupt | :unexpected) => "CORRUPT {fragment.id}\n"
+    }
+
   at = @pending.find_where(offer => offer.id == fragment.id)
     else panic("a plan has only pending messages")
   offer = @pending[at]

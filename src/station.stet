@@ -164,6 +164,19 @@ pub fn State.receive(
       and @schedule.windows[window].used <= before.budget
   }
 
+  // It's refused only if that window can't carry it now.
+  claim last Clock.monotonic returned now
+    and (result is not none) == (old @schedule).can_carry(window, key.site, payload.size, now)
+
+  // The inbox gets that fragment, once, and its answer is passed on.
+  claim Inbox.add.calls.size <= 1
+  claim if result is some(arrival) {
+    last Inbox.add(_, added_key, added_label, added_number, added) returned answer
+      and (added_key, added_label, added_number) == (key, label, number)
+      and added == payload
+      and answer == arrival
+  }
+
   if not @schedule.carry(window, key.site, payload.size, Clock.monotonic()) { return none }
   @inbox.add(key, label, number, payload)
 }
