@@ -1,7 +1,9 @@
 // These tests run the real main on a simulated network and clock.
 import crc
 import tasks
-import server/scenarios { checkpoint, close, connect_to, send_sigterm, wait, write_bytes }
+import server/scenarios {
+  checkpoint, close, connect_to, consistently, send_sigterm, wait, write_bytes,
+}
 
 fn with_server(scenario: fn()) {
   scenarios.run(
@@ -332,6 +334,90 @@ test "a message is numbered when it's completed, and keeps that number" with sce
     expect send("ridge", concat(["QUEUE\n", fragment(1, 2, "h=142")])).ends_with("COMPLETE 1\n")
     close("saddle")
     expect operate("MESSAGES") == "OK 2\n1 saddle 1 size=2\n2 ridge 1 size=9\n"
+  })
+}
+
+// ## Silence
+
+// Expects the master to close a connection with no reply, 60 s after it last heard from it. Up to
+// two of those seconds may have gone on the test's own commands.
+fn expect_timeout(connection: Str) {
+  wait(57s)
+  expect not write_bytes(connection, "", 200ms).is_closed()
+  ending = write_bytes(connection, "", 4s)
+  expect ending.is_closed() and ending.bytes().is_empty()
+}
+
+test "a site that falls silent at its turn loses its name after 60 s, and can then carry on"
+    with scenarios {
+  // It stops before the fragment, in its header, after that, or in its bytes.
+  sent_size = each(0, 3, 8, 10)
+  with_server(() => {
+    give_window("ridge", "depth=142", 12)
+    expect send("ridge", fragment(1, 1, "dept") + "QUEUE\n") == "STORED 1 1\nQUEUED 1\n"
+    wait(2m)  // Time in the queue doesn't count.
+    expect operate("TRAIL 64 60000") == "OK 2\n"
+    expect send("ridge", fragment(1, 2, "h=142")[..sent_size]) == "WINDOW 2 64 1\nSEND 1 2 4 5\n"
+    expect send("too-soon", "SITE ridge\n") == "ERR taken\n"
+    expect_timeout("ridge")
+
+    expect operate("TRAIL 64 1500") == "OK 3\n"
+    expect send("redial", "SITE ridge\n{offer(1, "depth=142")}QUEUE\n")
+      == "OK\nOK 4\nQUEUED 1\nWINDOW 3 64 1\nSEND 1 2 4 5\n"
+    expect send("redial", fragment(1, 2, "h=142")) == "COMPLETE 1\n"
+  })
+}
+
+test "a site that's silent at its turn keeps its window, and holds up nobody" with scenarios {
+  with_server(() => {
+    queue_site("ridge", "depth=142", 1)
+    queue_site("saddle", "ok", 2)
+    expect operate("TRAIL 64 60000") == "OK 1\n"
+    expect receive("ridge").starts_with("WINDOW 1 ")
+    expect consistently(10s, () => receive("saddle") == "")
+
+    expect operate("TRAIL 64 1500") == "OK 2\n"
+    expect send("saddle", fragment(1, 1, "ok")) == "WINDOW 2 64 1\nSEND 1 1 0 2\nCOMPLETE 1\n"
+  })
+}
+
+test "a site that's silent outside the queue loses its name after 60 s" with scenarios {
+  (lines, replies) = each(
+    ("", ""),
+    ("SITE ri", ""),
+    ("SITE ridge\n", "OK\n"),
+    ("SITE ridge\nOFFER 1 ", "OK\n"),
+    ("SITE ridge\n{offer(1, "x")}", "OK\nOK 0\n"),
+  )
+  with_server(() => {
+    expect send("ridge", lines) == replies
+    expect_timeout("ridge")
+    expect send("redial", "SITE ridge\n") == "OK\n"
+  })
+}
+
+test "a site's silence is counted from the last thing that it sent" with scenarios {
+  with_server(() => {
+    give_window("ridge", "depth=142", 64)
+    wait(50s)
+    expect send("ridge", fragment(1, 1, "depth=142")) == "LATE 1 1\n"
+    wait(50s)
+    expect send("ridge", offer(2, "x")) == "OK 0\n"
+    expect_timeout("ridge")
+  })
+}
+
+test "a queued site may stay silent, and so may an operator after a valid command" with scenarios {
+  with_server(() => {
+    queue_site("ridge", "depth=142", 1)
+    expect operate("MESSAGES") == "OK 0\n"
+    connect_to("lurker", 9000)
+    expect receive("lurker") == ""  // This opens the connection.
+    expect_timeout("lurker")
+
+    wait(24h)
+    expect operate("TRAIL 64 1500") == "OK 1\n"
+    expect receive("ridge") == "WINDOW 1 64 1\nSEND 1 1 0 9\n"
   })
 }
 
