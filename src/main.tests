@@ -1,5 +1,6 @@
 // These tests run the real main on a simulated network and clock.
 import crc
+import runtime
 import tasks
 import server/scenarios {
   checkpoint, close, connect_to, consistently, send_sigterm, wait, write_bytes,
@@ -334,6 +335,54 @@ test "a message is numbered when it's completed, and keeps that number" with sce
     expect send("ridge", concat(["QUEUE\n", fragment(1, 2, "h=142")])).ends_with("COMPLETE 1\n")
     close("saddle")
     expect operate("MESSAGES") == "OK 2\n1 saddle 1 size=2\n2 ridge 1 size=9\n"
+  })
+}
+
+// ## Limits
+
+test "once memory is short, a fragment gets ERR full and nothing that had arrived is lost"
+    with scenarios {
+  with_server(() => {
+    give_window("saddle", "ok", 64)
+    expect send("saddle", fragment(1, 1, "ok")) == "COMPLETE 1\n"
+    give_window("ridge", "depth=142", 12)
+    expect send("ridge", fragment(1, 1, "dept") + "QUEUE\n") == "STORED 1 1\nQUEUED 1\n"
+
+    runtime.simulate_memory_shortage(true)
+    expect operate("TRAIL 64 1500") == "OK 3\n"
+    expect receive("ridge") == "WINDOW 3 64 1\nSEND 1 2 4 5\n"
+    reply = write_bytes("ridge", fragment(1, 2, "h=142"), 1s)
+    expect reply.bytes() == "ERR full\n"
+    expect reply.is_closed()
+    expect operate("WINDOWS").ends_with("3 ridge budget=64 used=0\n")
+    expect operate("PARTIAL") == "OK 1\nridge 1 size=9 received=4 fragments=1\n"
+    expect operate("MESSAGES\nREAD saddle 1") == "OK 1\n1 saddle 1 size=2\nOK 2\nok\n"
+
+    runtime.simulate_memory_shortage(false)
+    expect operate("TRAIL 64 1500") == "OK 4\n"
+    expect send("ridge", "SITE ridge\n{offer(1, "depth=142")}QUEUE\n")
+      == "OK\nOK 4\nQUEUED 1\nWINDOW 4 64 1\nSEND 1 2 4 5\n"
+    expect send("ridge", fragment(1, 2, "h=142")) == "COMPLETE 1\n"
+  })
+}
+
+test "a site may have 1,000 messages pending, and finishing one makes room" with scenarios {
+  with_server(() => {
+    offers = List.filled_by(1000, id => offer(id, "x")).join("")
+    expect send("ridge", "SITE ridge\n{offers}") == "OK\n" + "OK 0\n".repeat(1000)
+    expect send("ridge", offer(1000, "x") + offer(999, "x")) == "ERR many\nOK 0\n"
+
+    expect operate("TRAIL 9 1500") == "OK 1\n"
+    expect send("ridge", "QUEUE\n") == "QUEUED 1\nWINDOW 1 9 1\nSEND 0 1 0 1\n"
+    expect send("ridge", fragment(0, 1, "x") + offer(1000, "x")) == "COMPLETE 0\nOK 0\n"
+  })
+}
+
+test "a trail gets ERR busy while 1,000 windows are open, and uses no number" with scenarios {
+  with_server(() => {
+    expect send("operator", "TRAIL 64 5000\n".repeat(1001)).ends_with("\nOK 1000\nERR busy\n")
+    wait(5s)
+    expect operate("TRAIL 64 5000") == "OK 1001\n"
   })
 }
 

@@ -1,30 +1,48 @@
-// Tries the built server on real sockets, with the largest sizes and with many sites.
+// Tries the built server on real sockets, with the largest sizes, with many sites, and with
+// too little memory.
 // PROGRAM is its path, and PORT and the next port are free.
 import crc
 import exec
 import net
 import random
 import settings
+import tasks
 import server/listener { Connection }
 
 const largest_message = 65_535
 const largest_budget = 1_000_000
 
 fn main() {
-  program = Env.get("PROGRAM") else panic("PROGRAM isn't set")
   port = settings.port("PORT") else panic("PORT isn't set")
+  with_server(port, "1G", (edit operator) => {
+    send_the_most_at_once(port, edit operator)
+    send_a_byte_at_a_time(port, edit operator)
+    queue_many_sites(port, edit operator)
+  })
+
+  with_server(port, "32M", (edit operator) => {
+    run_out_of_connections(port, edit operator)
+    run_out_of_memory(port, edit operator)
+  })
+}
+
+fn with_server<E>(port: net.Port, memory_limit: Setting, work: fn(edit Client) fails E) {
+  program = Env.get("PROGRAM") else panic("PROGRAM isn't set")
   arguments: List<Text> = ["--listen", "127.0.0.1:{port}", "--control", "127.0.0.1:{port + 1}"]
-  :started(server) = exec.start(exec.any_program(program, arguments), exec.Start { output: :pipe })
-    else panic("the server didn't start")
+  start = exec.Start {
+    output: :pipe,
+    settings: [exec.EnvVar { name: "STET_MEMORY", value: memory_limit }],
+  }
+
+  :started(server) =
+    exec.start(exec.any_program(program, arguments), start) else panic("the server didn't start")
   var ready = List<u8>()
   while not (ready.contains("for operators") and ready.contains("for sites")) {
     ready.extend(Exec.stream(server, :output)?.next() else panic("the server didn't start"))
   }
 
   var operator = dial(port + 1)
-  send_the_most_at_once(port, edit operator)
-  send_a_byte_at_a_time(port, edit operator)
-  queue_many_sites(port, edit operator)
+  work(edit operator)
 
   if exec.stop(server, :term, 10s) is not :exited(0) { panic("the server didn't stop cleanly") }
 }
@@ -71,6 +89,12 @@ fn sign_on(port: net.Port, name: Str, messages: [List<u8>]) -> Client {
 
 // Opens a window, which `site` has to get, and returns how many messages it completed.
 fn use_window(edit site: Client, edit operator: Client, messages: [List<u8>], budget: Int) -> Int {
+  count = fill_window(edit site, edit operator, messages, budget)
+  List.filled_by(count, _ => site.line()).count(reply => reply.starts_with("COMPLETE "))
+}
+
+// Opens a window, sends the fragments that `site` is asked for, and returns how many there were.
+fn fill_window(edit site: Client, edit operator: Client, messages: [List<u8>], budget: Int) -> Int {
   window = numbers_in(operator.ask("TRAIL {budget} 60000"))[0]
   announcement = site.line()
   count = numbers_in(announcement)[2]
@@ -87,7 +111,7 @@ fn use_window(edit site: Client, edit operator: Client, messages: [List<u8>], bu
 
   if burst.size > budget { panic("the fragments overrun the window") }
   site.connection.send(burst)
-  List.filled_by(count, _ => site.line()).count(reply => reply.starts_with("COMPLETE "))
+  count
 }
 
 fn ensure_arrived(edit operator: Client, name: Str, messages: [List<u8>]) {
@@ -144,4 +168,52 @@ fn queue_many_sites(port: net.Port, edit operator: Client) {
   ensure("{operator.list("PARTIAL").size} partial", "250 partial")
   ensure("{operator.list("MESSAGES").size} on a page", "1000 on a page")
   ensure(operator.list("MESSAGES 1000").join(","), "1001 faint 0 size=65535")
+}
+
+// A full server turns a newcomer away. Its queued sites keep their places, and operators get in.
+fn run_out_of_connections(port: net.Port, edit operator: Client) {
+  ensure(operator.ask("MESSAGES"), "OK 0")
+  var sites = List<Client>()
+  loop {
+    if sites.size == 500 { panic("the server never filled") }
+    var site = dial(port)
+    reply = site.ask("SITE site-{sites.size}")
+    if reply == "ERR full" { break }
+    ensure(reply, "OK")
+    ensure(site.ask("OFFER 0 1 0"), "OK 0")
+    ensure(site.ask("QUEUE"), "QUEUED {sites.size + 1}")
+    sites.push(site)
+  }
+
+  if sites.size < 10 { panic("the server filled too soon") }
+  var latecomer = dial(port + 1)
+  ensure(
+    latecomer.list("QUEUE").join(","),
+    List.filled_by(sites.size, i => "site-{i} messages=1 bytes=1").join(","),
+  )
+
+  sites.clear()
+  while not operator.list("QUEUE").is_empty() { _ = tasks.sleep(10ms) }
+}
+
+// The replies that come before ERR full aren't lost, and just those messages are complete.
+fn run_out_of_memory(port: net.Port, edit operator: Client) {
+  messages = List.filled_by(1000, seed => noise(seed, largest_message))
+  var site = sign_on(port, "bulk", messages), completed = 0, replies_due = 0
+  loop {
+    if replies_due == 0 {
+      ensure(site.ask("QUEUE"), "QUEUED 1")
+      replies_due = fill_window(edit site, edit operator, messages, 15 * (8 + largest_message))
+    }
+
+    reply = site.line()
+    if reply == "ERR full" { break }
+    ensure(reply, "COMPLETE {completed}")
+    completed += 1
+    replies_due -= 1
+  }
+
+  if completed * largest_message < 16 << 20 { panic("not even half of the memory was used") }
+  ensure("{operator.list("MESSAGES").size} complete", "{completed} complete")
+  ensure_arrived(edit operator, "bulk", messages[..completed])
 }
