@@ -8,6 +8,9 @@
   address of their own, which sites shouldn't be able to reach.
 - **How does the master learn of a trail?** The radio's trail detector tells it, at the operators'
   address, with the budget and how long the trail will last.
+- **Should a queued site be able to offer another message?** SPEC.md has it queue "with its pending
+  messages", so it can't, and one that tries wastes its window (see README.md). A line could cross
+  with `WINDOW`, so allowing it would take a change to the protocol, to tell a line from a fragment.
 
 ## Rules that must always hold
 1. Nothing overruns a window: its fragments, with their headers, fit within its budget.

@@ -278,6 +278,43 @@ test "a fragment that wasn't asked for closes the connection, and counts for not
   })
 }
 
+test "a line that a queued site sends gets no reply, and ERR bad at its turn" with scenarios {
+  line = each(offer(2, "temp=-9"), "QUEUE\n", "\n")
+  with_server(() => {
+    queue_site("ridge", "depth=142", 1)
+    queue_site("saddle", "ok", 2)
+    expect send("ridge", line) == ""
+    wait(2m)
+    expect operate("QUEUE") == "OK 2\nridge messages=1 bytes=9\nsaddle messages=1 bytes=2\n"
+
+    // A line that's shorter than a header is only noticed once the fragment follows it.
+    expect operate("TRAIL 64 1500") == "OK 1\n"
+    reply = write_bytes("ridge", if line.size < 8 { fragment(1, 1, "depth=142") } else { [] }, 1s)
+    expect reply.bytes() == "WINDOW 1 64 1\nSEND 1 1 0 9\nERR bad\n"
+    expect reply.is_closed()
+
+    // The window carried nothing and isn't passed on, and the site starts again at the back.
+    expect operate("WINDOWS\nPARTIAL")
+      == "OK 1 announced=1 taken=1\n1 ridge budget=64 used=0\nOK 0\n"
+    expect receive("saddle") == ""
+    close("ridge")
+    queue_site("ridge", "depth=142", 2)
+  })
+}
+
+test "a site that sends lines while it's queued still loses its place when it disconnects"
+    with scenarios {
+  line_count = each(1, 4000)
+  with_server(() => {
+    queue_site("ridge", "depth=142", 1)
+    queue_site("saddle", "ok", 2)
+    expect send("ridge", "OFFER 2 1 0\n".repeat(line_count)) == ""
+    close("ridge")
+    expect operate("TRAIL 64 1500") == "OK 1\n"
+    expect receive("saddle") == "WINDOW 1 64 1\nSEND 1 1 0 2\n"
+  })
+}
+
 test "a message whose bytes don't match its checksum has to be offered again" with scenarios {
   with_server(() => {
     give_window("ridge", "depth=142", 64)
