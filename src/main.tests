@@ -5,6 +5,7 @@ import tasks
 import server/scenarios {
   checkpoint, close, connect_to, consistently, send_sigterm, wait, write_bytes,
 }
+import ./model { Model, Ridge, reading }
 
 fn with_server(scenario: fn()) {
   scenarios.run(
@@ -504,6 +505,87 @@ test "a queued site may stay silent, and so may an operator after a valid comman
     wait(24h)
     expect operate("TRAIL 64 1500") == "OK 1\n"
     expect receive("ridge") == "WINDOW 1 64 1\nSEND 1 1 0 9\n"
+  })
+}
+
+// ## Against a plain model
+
+type SmallBudget = Int where 9 <= it <= 32
+
+// A site skips an action that its protocol doesn't allow just then.
+type Action =
+  | queue(Ridge)
+  | trail(budget: SmallBudget)
+  | brief_trail(budget: SmallBudget)
+  | transmit(Ridge)
+  | garble(Ridge)
+  | hang_up(Ridge)
+  | silence
+
+// Most of these are what a working network does, so that messages get somewhere.
+data Round { queues: Ridge, budget: SmallBudget, transmits: [Ridge; 3], other: Action }
+
+fn Round.actions(self) -> List<Action> {
+  start: List<Action> = [:queue(@queues), :trail(@budget), @other]
+  start + @transmits.map(ridge => Action.transmit(ridge))
+}
+
+// Takes the action in both. Returns the site that acts, if any does, and the bytes that it sends.
+fn act(edit master: Model, action: Action) -> (Ridge, List<u8>)? {
+  match action {
+    :queue(ridge) => {
+      link = master.links[Int(ridge)]
+      if master.queue.has(ridge) or not link.wanted.is_empty() { return none }
+      greeting = if link.is_connected { "" } else { "SITE {ridge.name}\n" }
+      master.offer_and_queue(ridge)
+      offers = offer(0, reading(ridge, 0)) + offer(1, reading(ridge, 1))
+      return (ridge, concat([greeting, offers, "QUEUE\n"]))
+    }
+    :transmit(ridge) | :garble(ridge) => {
+      wanted = copy try master.links[Int(ridge)].wanted.first()
+      bytes = if action is :garble(_) { "?".repeat(wanted.bytes.size) } else { wanted.bytes }
+      master.transmit(ridge, bytes)
+      return (ridge, fragment(u32(wanted.id), u16(wanted.number), bytes))
+    }
+    :trail(budget) =>
+      expect operate("TRAIL {budget} 60000") == "OK {master.announce(budget, false)}\n"
+    :brief_trail(budget) =>
+      expect operate("TRAIL {budget} 20") == "OK {master.announce(budget, true)}\n"
+    :hang_up(ridge) => {
+      if master.links[Int(ridge)].is_connected { close(ridge.name) }
+      master.hang_up(ridge)
+    }
+    :silence => {
+      wait(62s)
+      for ridge in Ridge.all {
+        if master.links[Int(ridge)].is_connected and not master.queue.has(ridge) {
+          expect write_bytes(ridge.name, "", 200ms).is_closed()
+        }
+      }
+
+      master.fall_silent()
+    }
+  }
+
+  none
+}
+
+// Ten rounds take under 60 s, so only `silence` makes a connection time out or a long trail fade.
+test "every reply and listing agrees with a plain model" (rounds: [Round; 10]) with scenarios {
+  with_server(() => {
+    var master = model.new()
+    for action in rounds.flat_map(round => round.actions()) {
+      sent = act(edit master, action)
+      for ridge in Ridge.all {
+        edit link = master.links[Int(ridge)]
+        if not link.is_connected { continue }
+        bytes: List<u8> = if sent is some((sender, bytes)) and sender == ridge { bytes } else { [] }
+        expect send(ridge.name, bytes) == replace(edit link.unread, "")
+      }
+
+      views = master.views()
+      expect operate(views.map(view => view.0).join("\n")) == views.map(view => view.1).join("")
+    }
   })
 }
 
