@@ -163,6 +163,16 @@ test "an id is offered for one message, and a site needs one to queue" with scen
   })
 }
 
+test "the longest name, and the largest id, size and checksum, are accepted" with scenarios {
+  with_server(() => {
+    name = "Az09-_.".pad_end(64, 'x')
+    expect send("a", "SITE {name}\nOFFER 4294967295 65535 ffffffff\nQUEUE\n")
+      == "OK\nOK 0\nQUEUED 1\n"
+    expect operate("TRAIL 1000000 60000") == "OK 1\n"
+    expect receive("a") == "WINDOW 1 1000000 1\nSEND 4294967295 1 0 65535\n"
+  })
+}
+
 test "a site's bad line closes the connection" with scenarios {
   lines = each(
     "QUEUE",
@@ -318,8 +328,12 @@ test "a site that sends lines while it's queued still loses its place when it di
 
 test "a message whose bytes don't match its checksum has to be offered again" with scenarios {
   with_server(() => {
+    since = checkpoint()
     give_window("ridge", "depth=142", 64)
     expect send("ridge", fragment(1, 1, "depth=143") + "QUEUE\n") == "CORRUPT 1\nERR empty\n"
+    expect since.was_logged(`message discarded for a wrong checksum site="ridge" id=1`)
+    expect not since.was_logged("reassembled")
+    expect operate("MESSAGES\nPARTIAL\nREAD ridge 1") == "OK 0\nOK 0\nERR missing\n"
     expect send("ridge", offer(1, "depth=142")) == "OK 0\n"
   })
 }
@@ -491,6 +505,18 @@ test "a site's silence is counted from the last thing that it sent" with scenari
     wait(50s)
     expect send("ridge", offer(2, "x")) == "OK 0\n"
     expect_timeout("ridge")
+  })
+}
+
+test "a site has to read promptly only as it joins the queue" with scenarios {
+  with_server(() => {
+    give_window("ridge", "x", 64)
+    expect send("ridge", fragment(1, 1, "x")) == "COMPLETE 1\n"
+
+    // These replies come to more than the 64 KB that may be unread.
+    early = write_bytes("ridge", "QUEUE\n".repeat(8000), 0s).bytes()
+    wait(10s)
+    expect early.utf8_lossy() + receive("ridge") == "ERR empty\n".repeat(8000)
   })
 }
 
