@@ -119,6 +119,11 @@ fn Site.take_turn(edit self, edit connection: Connection) {
       and key.site == old @name
   }
 
+  // A fragment's reply goes out as it was made.
+  claim before Connection.send(_, bytes) {
+    if Site.deliver called { last Site.deliver returned reply and bytes == reply }
+  }
+
   unsent = @pending.map(offer => @progress(offer))
   turn = wait_for_window(edit connection, @name, unsent)
   plan = fragments.plan(unsent, turn.budget)

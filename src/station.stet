@@ -177,6 +177,10 @@ pub fn State.receive(
       and answer == arrival
   }
 
+  // A message is reported complete just when it enters the station's list of complete messages.
+  claim (result is some(:completed))
+    == (@inbox.complete.has(key) and not (old @inbox).complete.has(key))
+
   if not @schedule.carry(window, key.site, payload.size, Clock.monotonic()) { return none }
   @inbox.add(key, label, number, payload)
 }
