@@ -20,6 +20,9 @@
 5. A site that disconnects loses its place, and rejoins at the back.
 6. A message is never reported complete before all of its fragments have arrived.
 7. A message is never reported complete twice.
+8. A site has one place in the queue at most.
+9. A whole message is complete if its CRC matches, and is discarded only if it doesn't.
+10. A complete message keeps its number in `MESSAGES`, so an operator who polls misses none.
 
 ## Other rules
 - A site's messages go in the order that it offered them. One that would fit a whole window is still
@@ -35,6 +38,8 @@
 - A queued site that closes only its sending side has disconnected. So has one that leaves so many
   replies unread that it can't be sent `QUEUED` within 200 ms.
 - A site whose link dies without a close keeps its place and its name until TCP notices, or until it
-  has been silent for 60 s after its turn.
+  has been silent for 60 s after its turn. So may one that sends over 64 KB while it's queued and then
+  closes, since the master reads no further ahead than that.
 - Partial and complete messages are kept until the server stops. Once memory is short, every fragment
-  gets `ERR full`.
+  gets `ERR full`. Operators can still list and read complete messages. `PARTIAL` has no pages, so if
+  it's partial messages that filled the memory, it may reset the operator's connection.
