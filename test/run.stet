@@ -18,6 +18,7 @@ fn main() {
     send_the_most_at_once(port, edit operator)
     send_a_byte_at_a_time(port, edit operator)
     queue_many_sites(port, edit operator)
+    flood_and_hang_up(port, edit operator)
   })
 
   with_server(port, "32M", (edit operator) => {
@@ -168,6 +169,24 @@ fn queue_many_sites(port: net.Port, edit operator: Client) {
   ensure("{operator.list("PARTIAL").size} partial", "250 partial")
   ensure("{operator.list("MESSAGES").size} on a page", "1000 on a page")
   ensure(operator.list("MESSAGES 1000").join(","), "1001 faint 0 size=65535")
+}
+
+// TCP holds a close back behind what the master hasn't read, which a simulated network doesn't.
+fn flood_and_hang_up(port: net.Port, edit operator: Client) {
+  messages: List<List<u8>> = [noise(3, 10)]
+  var noisy = sign_on(port, "noisy", messages), quiet = sign_on(port, "quiet", messages)
+  ensure(noisy.ask("QUEUE"), "QUEUED 1")
+  ensure(quiet.ask("QUEUE"), "QUEUED 2")
+
+  // It sends until there's no room, a byte at a time, since a close in mid-write would be a reset.
+  for _ in 0..1 << 20 {
+    if Net.write_some(noisy.socket, "x") is not :sent(1) { break }
+  }
+
+  Net.close(noisy.socket)
+
+  completed = use_window(edit quiet, edit operator, messages, 64)
+  ensure("{completed} complete", "1 complete")
 }
 
 // A full server turns a newcomer away. Its queued sites keep their places, and operators get in.
