@@ -116,6 +116,39 @@ test "a site that disconnects while waiting rejoins at the back" with scenarios 
   })
 }
 
+type EarlySize = Int where 1 <= it <= 100_000
+
+// What a site does once it's queued.
+data Conduct { sends: EarlySize?, hangs_up: Bool }
+
+test "windows go, in order, to just the queued sites that stay and keep quiet" (
+  conducts: [Conduct; 4],
+  is_trail_prompt: Bool,
+) with scenarios {
+  with_server(() => {
+    for i in 0..4 { queue_site("site-{i}", "x", i + 1) }
+    var waiting = List<Text>()
+    for i, conduct in conducts {
+      if conduct.sends is some(size) { _ = write_bytes("site-{i}", "x".repeat(size), 0s) }
+      if conduct.hangs_up { close("site-{i}") }
+      if conduct.sends is none and not conduct.hangs_up { waiting.push("site-{i}") }
+    }
+
+    if not is_trail_prompt {
+      wait(1100ms)
+      places = waiting.map(site => "{site} messages=1 bytes=1\n")
+      expect operate("QUEUE") == "OK {waiting.size}\n{places.join("")}"
+    }
+
+    expect send("operator", "TRAIL 64 20\n".repeat(4)) == "OK 1\nOK 2\nOK 3\nOK 4\n"
+    for i, site in waiting {
+      expect receive(site) == "WINDOW {i + 1} 64 1\nSEND 1 1 0 1\n"
+    }
+
+    expect operate("WINDOWS").starts_with("OK {waiting.size} ")
+  })
+}
+
 test "brief windows that overlap each reach a site at once" with scenarios {
   with_server(() => {
     for i, site in ["a", "b", "c"] { queue_site(site, "x", i + 1) }

@@ -198,6 +198,10 @@ fn Site.deliver(edit self, window: Int, fragment: Fragment, payload: [u8]) -> Te
 }
 
 fn wait_for_window(edit connection: Connection, site: Str, unsent: [Progress]) -> Turn {
+  // A site takes a window only if it had sent nothing more when the master last looked. A close can
+  // be hidden behind unread bytes, and they would be taken for a fragment that the window carried.
+  claim before Station.take_window(_) { last Connection.buffered_size returned 0 }
+
   // A site that has stopped reading mustn't hold up the queue. So its earlier replies go out before
   // it joins, and it has little time to accept the one that follows.
   connection.flush()
