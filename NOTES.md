@@ -9,7 +9,7 @@
 - **How does the master learn of a trail?** The radio's trail detector tells it, at the operators'
   address, with the budget and how long the trail will last.
 - **Should a queued site be able to offer another message?** SPEC.md has it queue "with its pending
-  messages", so it can't, and one that tries wastes its window (see README.md). A line could cross
+  messages", so it can't, and one that tries loses its place (see README.md). A line could cross
   with `WINDOW`, so allowing it would take a change to the protocol, to tell a line from a fragment.
 
 ## Rules that must always hold
@@ -38,8 +38,7 @@
 - A queued site that closes only its sending side has disconnected. So has one that leaves so many
   replies unread that it can't be sent `QUEUED` within 200 ms.
 - A site whose link dies without a close keeps its place and its name until TCP notices, or until it
-  has been silent for 60 s after its turn. So may one that sends over 64 KB while it's queued and then
-  closes, since the master reads no further ahead than that.
+  has been silent for 60 s after its turn.
 - Partial and complete messages are kept until the server stops. Once memory is short, every fragment
   gets `ERR full`. Operators can still list and read complete messages. `PARTIAL` has no pages, so if
   it's partial messages that filled the memory, it may reset the operator's connection.

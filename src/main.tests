@@ -322,18 +322,37 @@ test "a fragment that wasn't asked for closes the connection, and counts for not
   })
 }
 
-test "a line that a queued site sends gets no reply, and ERR bad at its turn" with scenarios {
+test "a queued site that sends anything gets ERR bad and loses its place, and no window is lost"
+    with scenarios {
+  early =
+    each(copy offer(2, "temp=-9").bytes, copy "QUEUE\n".bytes, ['\n'], fragment(1, 1, "depth=142"))
+  is_trail_prompt = each(false, true)
+  with_server(() => {
+    queue_site("ridge", "depth=142", 1)
+    queue_site("saddle", "ok", 2)
+    _ = write_bytes("ridge", early, 0s)
+    if is_trail_prompt { expect operate("TRAIL 64 1500") == "OK 1\n" }
+    reply = write_bytes("ridge", "", 1100ms)
+    expect reply.bytes() == "ERR bad\n"
+    expect reply.is_closed()
+
+    if not is_trail_prompt { expect operate("TRAIL 64 1500") == "OK 1\n" }
+    expect receive("saddle") == "WINDOW 1 64 1\nSEND 1 1 0 2\n"
+    close("ridge")
+    queue_site("ridge", "depth=142", 1)
+  })
+}
+
+test "a line that crosses with WINDOW gets ERR bad, and that window carries nothing"
+    with scenarios {
   line = each(offer(2, "temp=-9"), "QUEUE\n", "\n")
   with_server(() => {
     queue_site("ridge", "depth=142", 1)
     queue_site("saddle", "ok", 2)
-    expect send("ridge", line) == ""
-    wait(2m)
-    expect operate("QUEUE") == "OK 2\nridge messages=1 bytes=9\nsaddle messages=1 bytes=2\n"
+    expect operate("TRAIL 64 1500") == "OK 1\n"
 
     // A line that's shorter than a header is only noticed once the fragment follows it.
-    expect operate("TRAIL 64 1500") == "OK 1\n"
-    reply = write_bytes("ridge", if line.size < 8 { fragment(1, 1, "depth=142") } else { [] }, 1s)
+    reply = write_bytes("ridge", concat([line, fragment(1, 1, "depth=142")]), 1s)
     expect reply.bytes() == "WINDOW 1 64 1\nSEND 1 1 0 9\nERR bad\n"
     expect reply.is_closed()
 
@@ -387,7 +406,8 @@ test "a message is listed as partial until it's complete, and only then can be r
     expect operate("READ saddle 1") == "ERR missing\n"
 
     expect operate("TRAIL 64 1500") == "OK 3\n"
-    expect send("saddle", concat(["QUEUE\n", fragment(1, 2, "\nc")])).ends_with("COMPLETE 1\n")
+    expect send("saddle", "QUEUE\n") == "QUEUED 1\nWINDOW 3 64 1\nSEND 1 2 4 2\n"
+    expect send("saddle", fragment(1, 2, "\nc")) == "COMPLETE 1\n"
     expect operate("PARTIAL") == "OK 1\nridge 1 size=9 received=2 fragments=1\n"
     expect operate("MESSAGES") == "OK 1\n1 saddle 1 size=6\n"
     expect operate("READ saddle 1") == "OK 6\na\r\nb\nc\n"
@@ -417,7 +437,8 @@ test "a message is numbered when it's completed, and keeps that number" with sce
 
     // This one was begun earlier, and its site's name comes first.
     expect operate("TRAIL 64 1500") == "OK 3\n"
-    expect send("ridge", concat(["QUEUE\n", fragment(1, 2, "h=142")])).ends_with("COMPLETE 1\n")
+    expect send("ridge", "QUEUE\n") == "QUEUED 1\nWINDOW 3 64 1\nSEND 1 2 4 5\n"
+    expect send("ridge", fragment(1, 2, "h=142")) == "COMPLETE 1\n"
     close("saddle")
     expect operate("MESSAGES") == "OK 2\n1 saddle 1 size=2\n2 ridge 1 size=9\n"
   })

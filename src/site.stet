@@ -18,7 +18,9 @@ const name_bytes = ascii_set_where(c => c is 'a'..='z' | 'A'..='Z' | '0'..='9' |
 
 data Offer { id: MessageId, label: Label }
 type Command = offer(Offer) | queue
-data WrongHeader {}
+
+// Anything from a queued site, or a header other than the one that was asked for.
+data UnaskedInput {}
 
 fn parse_greeting(line: [u8]) -> Text? {
   ["SITE", name] = (try line.utf8()).words().list() else return none
@@ -60,7 +62,7 @@ pub fn handle_connection(edit connection: Connection) {
     match command {
       :offer(offer) => connection.send(site.offer(offer))
       :queue if site.pending.is_empty() => connection.send("ERR empty\n")
-      :queue => site.take_turn(edit connection) catch WrongHeader(_) {
+      :queue => site.take_turn(edit connection) catch UnaskedInput(_) {
         return connection.send("ERR bad\n")
       }
     }
@@ -136,7 +138,7 @@ fn Site.take_turn(edit self, edit connection: Connection) {
 
   // A fragment is read even if the window has faded, so that the site can stay connected.
   for fragment in plan {
-    if connection.read_exact(fragments.header_size) != fragment.header() { fail WrongHeader {} }
+    if connection.read_exact(fragments.header_size) != fragment.header() { fail UnaskedInput {} }
     payload = connection.read_exact(fragment.length)
     if not config.has_memory_for_growth() { fail listener.EndReason.full }
     connection.send(@deliver(turn.window, fragment, payload))
@@ -214,13 +216,20 @@ fn wait_for_window(edit connection: Connection, site: Str, unsent: [Progress]) -
   connection.flush()
   connection.write_timeout = none
 
+  // Input doesn't end a wait in the queue, so it's broken off now and then to look for some. That
+  // doesn't cost the site its place, which the schedule keeps.
   connection.mark_idle()
-  waiters.wait_in_queue(
-    edit connection,
-    [site],
-    forever,
-    waiters.WaitOptions {},
-    query => Station.answer_waiter(site, query),
-    _ => Station.take_window(site),
-  ) else fail listener.EndReason.draining
+  loop {
+    has_turn = waiters.wait_in_queue(
+      edit connection,
+      [site],
+      1s,
+      waiters.WaitOptions {},
+      query => Station.answer_waiter(site, query),
+      _ => true,
+    ) else false
+    if connection.buffered_size() > 0 { fail UnaskedInput {} }
+    if has_turn and Station.take_window(site) is some(turn) { return turn }
+    if listener.is_stopping() { fail listener.EndReason.draining }
+  }
 }
