@@ -165,6 +165,13 @@ test "however the front site leaves, its window goes to the next, and it rejoins
   expect Heard.windows() == [(1, "b"), (2, "c"), (3, "a")]
 }
 
+test "a site that queues and hangs up at once leaves an open window for the next" {
+  var pillows = ["a", "b"].map(name => pillow_with(name, ["depth=142"]))
+  hasty = [dial(110), test_peers.send(0, pillows[0].greeting()), Step { action: :shutdown }]
+  relay(edit pillows, [hasty, [dial(120)]], [64])
+  expect Heard.windows() == [(1, "b")]
+}
+
 test "a site that has stopped reading doesn't hold up the queue" {
   // The replies before QUEUED come as close as they can to filling the 64 KB that may be unread.
   deaf = [
