@@ -204,6 +204,12 @@ fn wait_for_window(edit connection: Connection, site: Str, unsent: [Progress]) -
   // be hidden behind unread bytes, and they would be taken for a fragment that the window carried.
   claim before Station.take_window(_) { last Connection.buffered_size returned 0 }
 
+  // Nor if it has hung up, which the master checks afresh after each wait, however brief.
+  claim before Station.take_window(_) {
+    last Connection.wait_for returned :timed_out
+      and after waiters.wait_in_queue returned _ { Connection.wait_for returned :timed_out }
+  }
+
   // A site that has stopped reading mustn't hold up the queue. So its earlier replies go out before
   // it joins, and it has little time to accept the one that follows.
   connection.flush()

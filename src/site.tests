@@ -167,7 +167,8 @@ test "however the front site leaves, its window goes to the next, and it rejoins
 
 test "a site that queues and hangs up at once leaves an open window for the next" {
   var pillows = ["a", "b"].map(name => pillow_with(name, ["depth=142"]))
-  hasty = [dial(110), test_peers.send(0, pillows[0].greeting()), Step { action: :shutdown }]
+  leave = Step { action: each(test_peers.Action.shutdown, :close, :reset) }
+  hasty = [dial(110), test_peers.send(0, pillows[0].greeting()), leave]
   relay(edit pillows, [hasty, [dial(120)]], [64])
   expect Heard.windows() == [(1, "b")]
 }
