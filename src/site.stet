@@ -1,6 +1,7 @@
 // Handles a connection from a site: it gives its name, offers messages, queues for a window, and
 // then sends the fragments that the master asks for.
 import logging
+import tasks
 import server/config
 import server/listener { Connection }
 import server/waiters
@@ -12,6 +13,7 @@ import ./station { Station, Turn }
 const max_line_size = 256
 const max_name_size = 64
 const max_pending = 1000
+const never_woken = tasks.Notify.new()
 
 // A name is shown to operators, so it mustn't be able to pass for anything else.
 const name_bytes = ascii_set_where(c => c is 'a'..='z' | 'A'..='Z' | '0'..='9' | '-' | '_' | '.')
@@ -234,6 +236,12 @@ fn wait_for_window(edit connection: Connection, site: Str, unsent: [Progress]) -
       query => Station.answer_waiter(site, query),
       _ => true,
     ) else false
+
+    // That wait doesn't look at the connection if a window was free already.
+    if connection.wait_for(never_woken, 0s, () => false) is not :timed_out {
+      fail listener.EndReason.closed
+    }
+
     if connection.buffered_size() > 0 { fail UnaskedInput {} }
     if has_turn and Station.take_window(site) is some(turn) { return turn }
     if listener.is_stopping() { fail listener.EndReason.draining }
