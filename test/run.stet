@@ -23,7 +23,9 @@ fn main() {
 
   with_server(port, "32M", (edit operator) => {
     run_out_of_connections(port, edit operator)
+    leave_partial_messages(port, edit operator, 5000)
     run_out_of_memory(port, edit operator)
+    ensure("{operator.list("PARTIAL").size} on a page", "1000 on a page")
   })
 }
 
@@ -213,6 +215,18 @@ fn run_out_of_connections(port: net.Port, edit operator: Client) {
 
   sites.clear()
   while not operator.list("QUEUE").is_empty() { _ = tasks.sleep(10ms) }
+}
+
+fn long_name(number: Int) -> Text { number.zero_pad(64) }
+
+// Each is from a site of its own, which sends one byte and hangs up.
+fn leave_partial_messages(port: net.Port, edit operator: Client, count: Int) {
+  messages: List<List<u8>> = [noise(4, 2)]
+  for i in 0..count {
+    var site = sign_on(port, long_name(i), messages)
+    ensure(site.ask("QUEUE"), "QUEUED 1")
+    _ = use_window(edit site, edit operator, messages, 9)
+  }
 }
 
 // The replies that come before ERR full aren't lost, and just those messages are complete.
