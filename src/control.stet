@@ -90,7 +90,8 @@ fn list_windows() -> Text {
 }
 
 fn list_partial() -> Text {
-  messages = Station.partial_messages().sorted_by(message => (message.key.site[..], message.key.id))
+  messages =
+    Station.partial_messages(page_size).sorted_by(message => (message.key.site[..], message.key.id))
   listing(messages.map(message => {
     progress = "received={message.received} fragments={message.fragment_count}"
     "{message.key.site} {message.key.id} size={message.size} {progress}\n"

@@ -201,7 +201,10 @@ pub fn State.usage(self) -> Usage {
 
 pub data Summary { key: MessageKey, size: Size, received: Size, fragment_count: Size }
 
-pub fn State.partial_messages(self) -> List<Summary> {
+pub fn State.partial_messages(self, limit: Size) -> List<Summary> {
+  // Messages can fill the memory, so they're listed a page at a time.
+  claim result.size <= limit
+
   @inbox.partial.map((key, message) => Summary {
     key,
     size: message.label.size,
