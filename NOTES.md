@@ -40,5 +40,4 @@
 - A site whose link dies without a close keeps its place and its name until TCP notices, or until it
   has been silent for 60 s after its turn.
 - Partial and complete messages are kept until the server stops. Once memory is short, every fragment
-  gets `ERR full`. Operators can still list and read complete messages. `PARTIAL` has no pages, so if
-  it's partial messages that filled the memory, it may reset the operator's connection.
+  gets `ERR full`. Operators can still list and read complete messages.

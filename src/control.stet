@@ -13,7 +13,7 @@ type Command =
   | trail(budget: Budget, lasts: Duration)
   | queue
   | windows
-  | partial
+  | partial(after: MessageKey?)
   | messages(after: Size)
   | read_message(MessageKey)
 
@@ -24,13 +24,17 @@ fn parse_command(line: [u8]) -> Command? {
     }
     ["QUEUE"] => :queue
     ["WINDOWS"] => :windows
-    ["PARTIAL"] => :partial
+    ["PARTIAL"] => :partial(none)
+    ["PARTIAL", site, id] => :partial(try parse_key(site, id))
     ["MESSAGES"] => :messages(0)
     ["MESSAGES", after] => :messages(try Size.of(try after.parse_digits(10)))
-    ["READ", site, id] =>
-      :read_message(MessageKey { site, id: try u32.of(try id.parse_digits(10)) })
+    ["READ", site, id] => :read_message(try parse_key(site, id))
     else => none
   }
+}
+
+fn parse_key(site: Str, id: Str) -> MessageKey? {
+  MessageKey { site, id: try u32.of(try id.parse_digits(10)) }
 }
 
 fn parse_trail_length(text: Str) -> Duration? {
@@ -55,7 +59,7 @@ fn reply_to(command: Command) -> List<u8> {
     :trail(budget, lasts) => announce(budget, lasts).into_bytes()
     :queue => list_queue().into_bytes()
     :windows => list_windows().into_bytes()
-    :partial => list_partial().into_bytes()
+    :partial(after) => list_partial(after).into_bytes()
     :messages(after) => list_complete(after).into_bytes()
     :read_message(key) => read_message(key)
   }
@@ -89,10 +93,8 @@ fn list_windows() -> Text {
   listing(lines, " announced={usage.announced_count} taken={usage.taken_count}")
 }
 
-fn list_partial() -> Text {
-  messages =
-    Station.partial_messages(page_size).sorted_by(message => (message.key.site[..], message.key.id))
-  listing(messages.map(message => {
+fn list_partial(after: MessageKey?) -> Text {
+  listing(Station.partial_messages(after, page_size).map(message => {
     progress = "received={message.received} fragments={message.fragment_count}"
     "{message.key.site} {message.key.id} size={message.size} {progress}\n"
   }))

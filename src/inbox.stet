@@ -8,6 +8,8 @@ import ./fragments { MessageId, MessageSize, Progress }
 // Each site chooses its own ids.
 pub data MessageKey { site: Text, id: MessageId }
 
+MessageKey is Ordered
+
 // What a site says of a message before sending it. The checksum, a CRC-32, keeps a site that has
 // reused an id from having two messages joined into one, or the second taken for the first.
 pub data Label { size: MessageSize, checksum: u32 }

@@ -70,6 +70,8 @@ test "an operator's bad line closes the connection" with scenarios {
     "TRAIL 1000001 900",
     "TRAIL 64 0",
     "TRAIL 64 60001",
+    "PARTIAL ridge",
+    "PARTIAL ridge 4294967296",
   )
   with_server(() => {
     reply = write_bytes("operator", "{line}\nTRAIL 64 900\n", 1s)
@@ -402,6 +404,7 @@ test "a message is listed as partial until it's complete, and only then can be r
     close("ridge")
     expect operate("PARTIAL")
       == "OK 2\nridge 1 size=9 received=2 fragments=1\nsaddle 1 size=6 received=4 fragments=1\n"
+    expect operate("PARTIAL ridge 1") == "OK 1\nsaddle 1 size=6 received=4 fragments=1\n"
     expect operate("MESSAGES") == "OK 0\n"
     expect operate("READ saddle 1") == "ERR missing\n"
 

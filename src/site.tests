@@ -223,5 +223,5 @@ test "every message arrives whole, for any budgets and disconnections" (
     for id, _ in pillow.messages { expect pillow.has_arrived(id) }
   }
 
-  expect Station.partial_messages(1).is_empty() and Station.queue().is_empty()
+  expect Station.partial_messages(none, 1).is_empty() and Station.queue().is_empty()
 }

@@ -201,17 +201,30 @@ pub fn State.usage(self) -> Usage {
 
 pub data Summary { key: MessageKey, size: Size, received: Size, fragment_count: Size }
 
-pub fn State.partial_messages(self, limit: Size) -> List<Summary> {
+// Returns the first `limit` of the messages whose keys come after `after`, in order of their keys.
+pub fn State.partial_messages(self, after: MessageKey?, limit: Size) -> List<Summary> {
   // Messages can fill the memory, so they're listed a page at a time.
   claim result.size <= limit
 
-  @inbox.partial.map((key, message) => Summary {
-    key,
-    size: message.label.size,
-    received: message.bytes.size,
-    fragment_count: message.fragment_count,
-  })
+  var page = Heap<Summary>()  // with the greatest key on top
+  for key, message in @inbox.partial {
+    if after is some(seen) and key <= seen { continue }
+    if page.size == limit and page.peek() is some(greatest) and greatest.key < key { continue }
+    summary = Summary {
+      key,
+      size: message.label.size,
+      received: message.bytes.size,
+      fragment_count: message.fragment_count,
+    }
+
+    page.push(summary, has_greater_key)
+    if page.size > limit { page.pop(has_greater_key) }
+  }
+
+  page.into_list().sorted_by(summary => summary.key)
 }
+
+fn has_greater_key(a: Summary, b: Summary) -> Bool { a.key > b.key }
 
 // `number` counts from 1, in the order that messages were completed.
 pub data Listed { number: Int, key: MessageKey, size: Size }

@@ -25,7 +25,7 @@ fn main() {
     run_out_of_connections(port, edit operator)
     leave_partial_messages(port, edit operator, 5000)
     run_out_of_memory(port, edit operator)
-    ensure("{operator.list("PARTIAL").size} on a page", "1000 on a page")
+    ensure_partial_pages(edit operator, 5000)
   })
 }
 
@@ -226,6 +226,17 @@ fn leave_partial_messages(port: net.Port, edit operator: Client, count: Int) {
     var site = sign_on(port, long_name(i), messages)
     ensure(site.ask("QUEUE"), "QUEUED 1")
     _ = use_window(edit site, edit operator, messages, 9)
+  }
+}
+
+fn ensure_partial_pages(edit operator: Client, count: Int) {
+  for first in 0..=count by 1000 {
+    page = operator.list(if first == 0 { "PARTIAL" } else { "PARTIAL {long_name(first - 1)} 0" })
+    wanted = List.filled_by(min(1000, count - first), i => {
+      "{long_name(first + i)} 0 size=2 received=1 fragments=1"
+    })
+
+    ensure(page.join(","), wanted.join(","))
   }
 }
 
