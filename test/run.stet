@@ -11,6 +11,7 @@ import server/listener { Connection }
 
 const largest_message = 65_535
 const largest_budget = 1_000_000
+const bulk_name: Text = "bulk".pad_end(64, 'k')
 
 fn main() {
   port = settings.port("PORT") else panic("PORT isn't set")
@@ -26,6 +27,14 @@ fn main() {
     leave_partial_messages(port, edit operator, 5000)
     run_out_of_memory(port, edit operator)
     ensure_partial_pages(edit operator, 5000)
+  })
+
+  with_server(port, "16M", (edit operator) => {
+    leave_partial_messages(port, edit operator, 1000)
+    _ = fill_memory(port, edit operator, List.filled(100_000, noise(5, 1)))
+    for command in ["MESSAGES", "WINDOWS", "PARTIAL"] {
+      ensure("{operator.list(command).size} on a page", "1000 on a page")
+    }
   })
 }
 
@@ -83,11 +92,13 @@ fn ensure(got: Str, wanted: Str) {
 fn sign_on(port: net.Port, name: Str, messages: [List<u8>]) -> Client {
   var site = dial(port)
   ensure(site.ask("SITE {name}"), "OK")
-  for id, bytes in messages {
-    ensure(site.ask("OFFER {id} {bytes.size} {Int(crc.crc32(0, bytes)).hex(8)}"), "OK 0")
-  }
+  for id, bytes in messages { site.offer(id, bytes) }
 
   site
+}
+
+fn Client.offer(edit self, id: Int, bytes: [u8]) {
+  ensure(@ask("OFFER {id} {bytes.size} {Int(crc.crc32(0, bytes)).hex(8)}"), "OK 0")
 }
 
 // Opens a window, which `site` has to get, and returns how many messages it completed.
@@ -240,24 +251,30 @@ fn ensure_partial_pages(edit operator: Client, count: Int) {
   }
 }
 
-// The replies that come before ERR full aren't lost, and just those messages are complete.
-fn run_out_of_memory(port: net.Port, edit operator: Client) {
-  messages = List.filled_by(1000, seed => noise(seed, largest_message))
-  var site = sign_on(port, "bulk", messages), completed = 0, replies_due = 0
-  loop {
-    if replies_due == 0 {
+// Sends messages that are all of one size until ERR full, and returns how many were completed.
+fn fill_memory(port: net.Port, edit operator: Client, messages: [List<u8>]) -> Int {
+  batch_size = min(1000, largest_budget / (8 + messages[0].size))
+  var site = sign_on(port, bulk_name, [])
+  for id in 0..messages.size {
+    if id % batch_size == 0 {
+      for next in id..id + batch_size { site.offer(next, messages[next]) }
       ensure(site.ask("QUEUE"), "QUEUED 1")
-      replies_due = fill_window(edit site, edit operator, messages, 15 * (8 + largest_message))
+      _ = fill_window(edit site, edit operator, messages, largest_budget)
     }
 
     reply = site.line()
-    if reply == "ERR full" { break }
-    ensure(reply, "COMPLETE {completed}")
-    completed += 1
-    replies_due -= 1
+    if reply == "ERR full" { return id }
+    ensure(reply, "COMPLETE {id}")
   }
 
+  panic("the memory never filled")
+}
+
+// The replies that come before ERR full aren't lost, and just those messages are complete.
+fn run_out_of_memory(port: net.Port, edit operator: Client) {
+  messages = List.filled_by(1000, seed => noise(seed, largest_message))
+  completed = fill_memory(port, edit operator, messages)
   if completed * largest_message < 16 << 20 { panic("not even half of the memory was used") }
   ensure("{operator.list("MESSAGES").size} complete", "{completed} complete")
-  ensure_arrived(edit operator, "bulk", messages[..completed])
+  ensure_arrived(edit operator, bulk_name, messages[..completed])
 }
