@@ -29,13 +29,18 @@ fn main() {
     ensure_partial_pages(edit operator, 5000)
   })
 
-  with_server(port, "16M", (edit operator) => {
-    leave_partial_messages(port, edit operator, 1000)
-    _ = fill_memory(port, edit operator, List.filled(100_000, noise(5, 1)))
-    for command in ["MESSAGES", "WINDOWS", "PARTIAL"] {
-      ensure("{operator.list(command).size} on a page", "1000 on a page")
-    }
-  })
+  for size in [1, largest_message] {
+    with_server(
+      port,
+      "16M",
+      (edit operator) => serve_operators_when_full(port, edit operator, size, 0),
+    )
+    with_server(
+      port,
+      "32M",
+      (edit operator) => serve_operators_when_full(port, edit operator, size, 30),
+    )
+  }
 }
 
 fn with_server<E>(port: net.Port, memory_limit: Setting, work: fn(edit Client) fails E) {
@@ -277,4 +282,36 @@ fn run_out_of_memory(port: net.Port, edit operator: Client) {
   if completed * largest_message < 16 << 20 { panic("not even half of the memory was used") }
   ensure("{operator.list("MESSAGES").size} complete", "{completed} complete")
   ensure_arrived(edit operator, bulk_name, messages[..completed])
+}
+
+// Connects sites that each have all the pending messages they may, until there are `count` or one
+// is turned away.
+fn crowd_in(port: net.Port, edit sites: List<Client>, count: Int) {
+  while sites.size < count {
+    var site = dial(port)
+    reply = site.ask("SITE {long_name(1000 + sites.size)}")
+    if reply == "ERR full" { return }
+    ensure(reply, "OK")
+    for id in 0..1000 { site.offer(id, "x") }
+    sites.push(site)
+  }
+}
+
+// Whatever has filled the memory, and whether sites came before or after that, every command of an
+// operator's gets its longest reply.
+fn serve_operators_when_full(port: net.Port, edit operator: Client, size: Int, early_count: Int) {
+  leave_partial_messages(port, edit operator, 1000)
+  var sites = List<Client>()
+  crowd_in(port, edit sites, early_count)
+  messages = List.filled(min(200_000, (32 << 20) / size), noise(5, size))
+  completed = fill_memory(port, edit operator, messages)
+  crowd_in(port, edit sites, 500)
+  for i, edit site in sites { ensure(site.ask("QUEUE"), "QUEUED {i + 1}") }
+
+  ensure("{operator.list("QUEUE").size} queued", "{sites.size} queued")
+  ensure("{operator.list("WINDOWS").size} windows", "1000 windows")
+  ensure("{operator.list("MESSAGES").size} complete", "{min(completed, 1000)} complete")
+  ensure_partial_pages(edit operator, 1000)
+  ensure_arrived(edit operator, bulk_name, messages[..min(completed, 1000)])
+  if completed * size < 1000 { panic("the memory filled too soon") }
 }
