@@ -40,4 +40,5 @@
 - A site whose link dies without a close keeps its place and its name until TCP notices, or until it
   has been silent for 60 s after its turn.
 - Partial and complete messages are kept until the server stops. Once memory is short, every fragment
-  gets `ERR full`. Operators can still list and read complete messages.
+  and every new site gets `ERR full`, and operators can still list and read messages. It's short when
+  the messages, 2 MB for operators and 256 KB for each connected site come to 70% of the limit.

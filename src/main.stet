@@ -23,7 +23,7 @@ const listener_options: listener.Options = listener.Options {
   read_timeout: 60s,
   shutdown_timeout: 4s,
   files_per_connection: 0,
-  memory_per_connection: 256 << 10,  // the largest fragment, or what a queued site sends early
+  memory_per_connection: site.memory_per_site,
 }
 
 // The exit code is 2 for a bad option, and 1 for any other failure.

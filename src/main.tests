@@ -466,6 +466,7 @@ test "once memory is short, a fragment gets ERR full and nothing that had arrive
     expect operate("WINDOWS").ends_with("3 ridge budget=64 used=0\n")
     expect operate("PARTIAL") == "OK 1\nridge 1 size=9 received=4 fragments=1\n"
     expect operate("MESSAGES\nREAD saddle 1") == "OK 1\n1 saddle 1 size=2\nOK 2\nok\n"
+    expect send("redial", "SITE ridge\n") == "ERR full\n"
 
     runtime.simulate_memory_shortage(false)
     expect operate("TRAIL 64 1500") == "OK 4\n"

@@ -15,6 +15,9 @@ const max_name_size = 64
 const max_pending = 1000
 const never_woken = tasks.Notify.new()
 
+pub const memory_per_site = 256 << 10  // its pending messages, and the largest fragment
+const memory_for_operators = 2 << 20   // enough to build the longest replies
+
 // A name is shown to operators, so it mustn't be able to pass for anything else.
 const name_bytes = ascii_set_where(c => c is 'a'..='z' | 'A'..='Z' | '0'..='9' | '-' | '_' | '.')
 
@@ -56,6 +59,7 @@ pub fn handle_connection(edit connection: Connection) {
   if not Station.connect(name) { return connection.send("ERR taken\n") }
 
   var site = Site { name }
+  check_memory()
   connection.send("OK\n")
   loop {
     connection.mark_idle()
@@ -69,6 +73,13 @@ pub fn handle_connection(edit connection: Connection) {
       }
     }
   }
+}
+
+// Messages are never freed, so they have to leave what operators need to collect them, even if
+// every connected site uses all that it can.
+fn check_memory() {
+  reserved = memory_for_operators + Station.connected_count() * memory_per_site
+  if not config.has_memory_for_growth(reserved) { fail listener.EndReason.full }
 }
 
 fn Site.key(self, offer: Offer) -> MessageKey { MessageKey { site: @name, id: offer.id } }
@@ -142,7 +153,7 @@ fn Site.take_turn(edit self, edit connection: Connection) {
   for fragment in plan {
     if connection.read_exact(fragments.header_size) != fragment.header() { fail UnaskedInput {} }
     payload = connection.read_exact(fragment.length)
-    if not config.has_memory_for_growth() { fail listener.EndReason.full }
+    check_memory()
     connection.send(@deliver(turn.window, fragment, payload))
   }
 }

@@ -9,6 +9,7 @@ import ./schedule { Place, Schedule, Window }
 pub shared port Station = State {
   connect,
   disconnect,
+  connected_count,
   join,
   announce,
   answer_waiter,
@@ -60,6 +61,8 @@ pub fn State.disconnect(edit self, site: Str) {
   @schedule.disconnect(site)
   @wake_front(Clock.monotonic())
 }
+
+pub fn State.connected_count(self) -> Size { @schedule.connected.size }
 
 // Returns the site's position in the queue, counting from 1, or none if it may not join.
 pub fn State.join(edit self, take place: Place) -> Size? {
