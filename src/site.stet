@@ -116,11 +116,13 @@ fn Site.take_turn(edit self, edit connection: Connection) {
       and budget == taken.budget
   }
 
-  // The site is told of that window and budget, and is asked only for fragments that fit it.
+  // The site is told of that window and budget, and is asked for just the plan, which fits it.
   claim before send_request(_, told, asked) {
     last Station.take_window(_) returned some(taken)
       and told == taken
       and fragments.airtime(asked) <= taken.budget
+      and last fragments.plan returned planned
+      and asked == planned
   }
 
   // Just the bytes that it sent are counted against that window, and stored under its own name.
