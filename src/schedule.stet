@@ -29,6 +29,9 @@ pub type Schedule {
 }
   claim every place in @queue { @connected.has(place.site) }
 
+  // A site keeps its name until it disconnects.
+  claim every method except [connect, disconnect] { @connected == old @connected }
+
   // A site has one place in the queue at most.
   claim every i, place in @queue {
     every j in 0..i { @queue[j].site != place.site }
@@ -49,6 +52,9 @@ pub type Schedule {
   }
 
   claim every method { @keeps_windows_of(old self) }
+
+  // Sites that come, queue or go don't open, close or spend a window.
+  claim every method except [announce, take_window, carry] { @windows == old @windows }
 
   // Waiting for a turn is the only way to get a window.
   claim every method except [take_window] { @keeps_holders_of(old self) }
@@ -115,6 +121,15 @@ pub fn Schedule.join(edit self, take place: Place) -> Bool {
 
 // ## Windows
 
+// No window has been changed or forgotten while a site could still use it.
+pub spec fn Schedule.keeps_usable_windows_of(self, earlier: Schedule, now: MonotonicTime) -> Bool {
+  every number, window in earlier.windows {
+    if now < window.fades_at and window.used + fragments.header_size < window.budget {
+      @windows.get(number) == window
+    }
+  }
+}
+
 // Opens a window and returns its number, or none if `max_windows` are live already.
 pub fn Schedule.announce(edit self, budget: Budget, lasts: Duration, now: MonotonicTime) -> Int? {
   claim if result is some(number) {
@@ -130,12 +145,8 @@ pub fn Schedule.announce(edit self, budget: Budget, lasts: Duration, now: Monoto
     }
   }
 
-  // No window is forgotten while a site could still use it.
-  claim every number, window in old @windows {
-    if now < window.fades_at and window.used + fragments.header_size < window.budget {
-      @windows.get(number) == window
-    }
-  }
+  claim @keeps_usable_windows_of(old self, now)
+  claim @announced_count == (result else old @announced_count)
 
   @windows.retain((_, window) => window.is_open(now) or window.site is not none)
   if @windows.size >= max_windows {

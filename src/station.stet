@@ -37,6 +37,12 @@ pub type State {
     @schedule.queue == old @schedule.queue
   }
 
+  claim every method except [announce, take_window, receive] {
+    @schedule.windows == old @schedule.windows
+  }
+
+  claim every method except [connect, disconnect] { @schedule.connected == old @schedule.connected }
+
   // So do the inbox's, and only a fragment changes it.
   claim every method { @inbox.keeps_complete_of(old @inbox) }
   claim every method except [receive] { identical(@inbox, old @inbox) }
@@ -47,14 +53,19 @@ pub fn new() -> State { State {} }
 
 pub fn State.connect(edit self, site: Str) -> Bool {
   claim result == not (old @schedule).connected.has(site)
-  claim @schedule.connected.has(site)
+  claim every name: Text {
+    @schedule.connected.has(name) == (name == site or (old @schedule).connected.has(name))
+  }
 
   @schedule.connect(site)
 }
 
 pub fn State.disconnect(edit self, site: Str) {
   // The site loses its place and its name, and the others keep their order.
-  claim not @schedule.connected.has(site)
+  claim every name: Text {
+    @schedule.connected.has(name) == (name != site and (old @schedule).connected.has(name))
+  }
+
   claim @schedule.queue == (old @schedule).queue.filter(place => place.site != site)
   claim @has_woken_front()
 
@@ -81,6 +92,11 @@ pub fn State.announce(edit self, budget: Budget, lasts: Duration) -> Int? {
     last Clock.monotonic returned now
       and @schedule.windows.get(number) == Window { budget, fades_at: now + lasts }
   }
+
+  // It's the only new window, and none that a site could still use is lost.
+  claim @schedule.announced_count
+    == old @schedule.announced_count + (if result is none { 0 } else { 1 })
+  claim last Clock.monotonic returned now and @schedule.keeps_usable_windows_of(old @schedule, now)
 
   claim if result is none { @schedule.windows.size >= schedule.max_windows }
   claim @has_woken_front()
@@ -165,6 +181,12 @@ pub fn State.receive(
       and before.site == key.site
       and @schedule.windows[window].used == before.used + fragments.header_size + payload.size
       and @schedule.windows[window].used <= before.budget
+  }
+
+  // No other window pays for it, and a fragment that's refused costs nothing.
+  claim every other: Int {
+    (result is not none and other == window)
+      or @schedule.windows.get(other) == (old @schedule).windows.get(other)
   }
 
   // It's refused only if that window can't carry it now.
