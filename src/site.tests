@@ -49,7 +49,7 @@ data Pillow {
   budget_left: Int = 0,
   replies_due: Int = 0,
   connection: Int = -1,
-  outbox: List<u8> = [],  // fragments that go out a moment later, unless it has redialed by then
+  outbox: List<u8> = [],  // bytes that go out a moment later, unless it has redialed by then
 }
 
 fn dial(after_ms: Int) -> Step { Step { after_ms, action: :dial(port) } }
@@ -58,8 +58,8 @@ fn Pillow.hear(edit self, event: PeerEvent, edit received: List<u8>) -> List<Ste
   match event.kind {
     :opened => {
       @connection = event.connection
-      @outbox.clear()
-      [test_peers.send(0, @greeting())]
+      @outbox = @greeting().into_bytes()
+      [Step { action: :wake }]
     }
     :ended | :reset | :refused => [dial(20)]
     :timer if event.connection != @connection => []
@@ -171,6 +171,12 @@ test "a site that queues and hangs up at once leaves an open window for the next
   hasty = [dial(110), test_peers.send(0, pillows[0].greeting()), leave]
   relay(edit pillows, [hasty, [dial(120)]], [64])
   expect Heard.windows() == [(1, "b")]
+}
+
+test "a site that dials twice at once is served on its second connection" {
+  var pillows: List<Pillow> = [pillow_with("a", ["depth=142"])]
+  relay(edit pillows, [[dial(10), dial(0)]], [64])
+  expect pillows[0].has_arrived(0)
 }
 
 test "a site that has stopped reading doesn't hold up the queue" {
