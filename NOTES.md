@@ -4,6 +4,13 @@
 - **Should messages survive a restart?** SPEC.md doesn't speak of saving, so the master keeps
   everything in memory. A restart loses the messages that operators haven't read, and a site that
   offers an old message after one has it reported again.
+- **Should anything ever free a message?** Nothing does, so the memory fills in the end, and one site
+  can fill it for all. Only a restart helps then. Operators could delete what they've read, and a
+  site could have a quota, but the master would still have to remember each id to report it only once.
+- **Should a site that redials replace its old connection?** It gets `ERR taken` until the master has
+  noticed that the old one is gone. If the link died without a close, that can take minutes, and a
+  window that comes meanwhile is wasted on it. Replacing it would be prompt, but with no sign-in,
+  anyone could then put a site out of the queue.
 - **Who may connect?** SPEC.md has no sign-in, so a site is whoever gives its name. Operators have an
   address of their own, which sites shouldn't be able to reach.
 - **How does the master learn of a trail?** The radio's trail detector tells it, at the operators'
@@ -37,8 +44,9 @@
   silence. An operator may stay silent after one valid command.
 - A queued site that closes only its sending side has disconnected. So has one that leaves so many
   replies unread that it can't be sent `QUEUED` within 200 ms.
-- A site whose link dies without a close keeps its place and its name until TCP notices, or until it
-  has been silent for 60 s after its turn.
+- A site whose link dies without a close keeps its place and its name until TCP notices, in 100 to
+  200 s, or until it has been silent for 60 s after its turn. Even after a close, a redial can be
+  handled first, so a site should try again after `ERR taken`.
 - Partial and complete messages are kept until the server stops. Once memory is short, every fragment
   and every new site gets `ERR full`, and operators can still list and read messages. It's short when
   the messages, 2 MB for operators and 256 KB for each connected site come to 70% of the limit.
