@@ -1,23 +1,7 @@
 # Notes
 
 ## Open questions
-- **Should messages survive a restart?** SPEC.md doesn't speak of saving, so the master keeps
-  everything in memory. A restart loses the messages that operators haven't read, and a site that
-  offers an old message after one has it reported again.
-- **Should anything ever free a message?** Nothing does, so the memory fills in the end, and one site
-  can fill it for all. Only a restart helps then. Operators could delete what they've read, and a
-  site could have a quota, but the master would still have to remember each id to report it only once.
-- **Should a site that redials replace its old connection?** It gets `ERR taken` until the master has
-  noticed that the old one is gone. If the link died without a close, that can take minutes, and a
-  window that comes meanwhile is wasted on it. Replacing it would be prompt, but with no sign-in,
-  anyone could then put a site out of the queue.
-- **Who may connect?** SPEC.md has no sign-in, so a site is whoever gives its name. Operators have an
-  address of their own, which sites shouldn't be able to reach.
-- **How does the master learn of a trail?** The radio's trail detector tells it, at the operators'
-  address, with the budget and how long the trail will last.
-- **Should a queued site be able to offer another message?** SPEC.md has it queue "with its pending
-  messages", so it can't, and one that tries loses its place (see README.md). A line could cross
-  with `WINDOW`, so allowing it would take a change to the protocol, to tell a line from a fragment.
+None.
 
 ## Rules that must always hold
 1. Nothing overruns a window: its fragments, with their headers, fit within its budget.
@@ -30,6 +14,11 @@
 8. A site has one place in the queue at most.
 9. A whole message is complete if its CRC matches, and is discarded only if it doesn't.
 10. A complete message keeps its number in `MESSAGES`, so an operator who polls misses none.
+11. A site has one connection at most. One that has been replaced takes no window, stores no
+    fragment, and never costs its successor its name or its place.
+12. A redial never gains a site a window or an earlier place in the queue.
+13. Whenever a redial comes, a message still arrives as exactly its bytes, and is reported complete
+    only once.
 
 ## Other rules
 - A site's messages go in the order that it offered them. One that would fit a whole window is still
@@ -38,15 +27,20 @@
 - A site has one window for each time that it queues, and then goes to the back.
 - Windows may overlap, and the oldest free one goes first. One that opens on an empty queue can be
   taken until it fades.
-- A window stays with its site, even if that site then disconnects or sends nothing.
+- A window stays with the connection that took it, even if that one then disconnects, is replaced or
+  sends nothing. It doesn't pass to its site's next connection.
 - A fragment counts only if all of it arrives before its window fades.
 - A queued site may wait for as long as it takes. Otherwise a site is disconnected after 60 s of
   silence. An operator may stay silent after one valid command.
 - A queued site that closes only its sending side has disconnected. So has one that leaves so many
   replies unread that it can't be sent `QUEUED` within 200 ms.
-- A site whose link dies without a close keeps its place and its name until TCP notices, in 100 to
-  200 s, or until it has been silent for 60 s after its turn. Even after a close, a redial can be
-  handled first, so a site should try again after `ERR taken`.
+- The last greeting that the master accepts has the name, and the connection that had it has then
+  disconnected. A redial can be handled before the close that came ahead of it, and is then logged as
+  a replacement too.
+- A greeting that gets `ERR bad` or `ERR full` replaces nothing. A redial needs a free connection, like
+  any caller, but its site counts only once toward the memory.
+- A site whose link dies without a close keeps its place and its name until it redials, until TCP
+  notices, in 100 to 200 s, or until it has been silent for 60 s after its turn.
 - Partial and complete messages are kept until the server stops. Once memory is short, every fragment
-  and every new site gets `ERR full`, and operators can still list and read messages. It's short when
+  and every greeting gets `ERR full`, and operators can still list and read messages. It's short when
   the messages, 2 MB for operators and 256 KB for each connected site come to 70% of the limit.
