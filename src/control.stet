@@ -80,14 +80,16 @@ fn listing(lines: [Text], totals: Str = "") -> Text { "OK {lines.size}{totals}\n
 
 fn list_queue() -> Text {
   listing(Station.queue().map(place => {
-    "{place.site} messages={place.message_count} bytes={place.byte_count}\n"
+    "{place.session.site} messages={place.message_count} bytes={place.byte_count}\n"
   }))
 }
 
 fn list_windows() -> Text {
   usage = Station.usage()
   lines = usage.windows.filter_map((number, window) => {
-    window.site.map(site => "{number} {site} budget={window.budget} used={window.used}\n")
+    window.holder.map(
+      holder => "{number} {holder.site} budget={window.budget} used={window.used}\n"
+    )
   })
 
   listing(lines, " announced={usage.announced_count} taken={usage.taken_count}")

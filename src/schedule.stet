@@ -7,11 +7,14 @@ import ./fragments { Budget }
 // How many windows are remembered, whether they're still open or were used.
 pub const max_windows = 1000
 
+// One connection of a site's. No two have the same number.
+pub data Session { site: Text, number: Int }
+
 // A site's place in the queue, and how much it has left to send.
-pub data Place { site: Text, message_count: Size, byte_count: Size }
+pub data Place { session: Session, message_count: Size, byte_count: Size }
 
 // `used` counts the bytes of the fragments that it has carried, with their headers.
-pub data Window { budget: Budget, fades_at: MonotonicTime, site: Text? = none, used: Size = 0 }
+pub data Window { budget: Budget, fades_at: MonotonicTime, holder: Session? = none, used: Size = 0 }
 
 pub fn Window.is_open(self, now: MonotonicTime) -> Bool { now < @fades_at }
 
@@ -21,20 +24,28 @@ fn Window.is_live(self, now: MonotonicTime) -> Bool {
 }
 
 pub type Schedule {
-  pub readonly connected: Set<Text> = Set(),
+  pub readonly connected: Map<Text, Int> = Map(),  // the number of each site's session
   pub readonly queue: List<Place> = [],            // earliest first
   pub readonly windows: Map<Int, Window> = Map(),  // by number, oldest first
+  pub readonly session_count: Int = 0,
   pub readonly announced_count: Int = 0,
   pub readonly taken_count: Int = 0,
 }
-  claim every place in @queue { @connected.has(place.site) }
+  claim every place in @queue { @is_connected(place.session) }
+
+  // Sessions are numbered in order, so a new one is never taken for an earlier one.
+  claim every _, number in @connected { number <= @session_count }
+  claim every _, window in @windows {
+    if window.holder is some(holder) { holder.number <= @session_count }
+  }
+  claim every method { @session_count >= old @session_count }
 
   // A site keeps its name until it disconnects.
   claim every method except [connect, disconnect] { @connected == old @connected }
 
   // A site has one place in the queue at most.
   claim every i, place in @queue {
-    every j in 0..i { @queue[j].site != place.site }
+    every j in 0..i { @queue[j].session.site != place.session.site }
   }
 
   // The queue changes only when a site joins it, leaves it or takes its turn.
@@ -43,7 +54,7 @@ pub type Schedule {
   claim every number, window in @windows {
     number <= @announced_count
       and window.used <= window.budget
-      and (window.site is not none or window.used == 0)
+      and (window.holder is not none or window.used == 0)
   }
 
   // Windows are kept in the order that they were announced.
@@ -59,8 +70,8 @@ pub type Schedule {
   // Waiting for a turn is the only way to get a window.
   claim every method except [take_window] { @keeps_holders_of(old self) }
 
-// No window has passed from one site to another, been made to last longer or got back what it had
-// spent, and no number has been used again.
+// No window has passed from one session to another, been made to last longer or got back what it
+// had spent, and no number has been used again.
 pub spec fn Schedule.keeps_windows_of(self, earlier: Schedule) -> Bool {
   @announced_count >= earlier.announced_count and every number, window in @windows {
     number > earlier.announced_count
@@ -68,53 +79,64 @@ pub spec fn Schedule.keeps_windows_of(self, earlier: Schedule) -> Bool {
         and window.budget == before.budget
         and window.fades_at == before.fades_at
         and window.used >= before.used
-        and (before.site is none or window.site == before.site))
+        and (before.holder is none or window.holder == before.holder))
   }
 }
 
 // No site has been given a window.
 pub spec fn Schedule.keeps_holders_of(self, earlier: Schedule) -> Bool {
-  every number, window in @windows { window.site == earlier.windows.get(number)?.site }
+  every number, window in @windows { window.holder == earlier.windows.get(number)?.holder }
 }
 
 pub fn new() -> Schedule { Schedule {} }
 
 // ## Sites
 
-// Returns false if a site of that name is connected already.
-pub fn Schedule.connect(edit self, site: Str) -> Bool {
-  claim result == not (old @connected).has(site)
-  claim every name: Text {
-    @connected.has(name) == (name == site or (old @connected).has(name))
-  }
-
-  @connected.add(site)
+pub fn Schedule.is_connected(self, session: Session) -> Bool {
+  @connected.get(session.site) == session.number
 }
 
-pub fn Schedule.disconnect(edit self, site: Str) {
-  // The site loses its place and its name, and the others keep theirs, in the same order.
-  claim every name: Text {
-    @connected.has(name) == (name != site and (old @connected).has(name))
+// Returns none if a site of that name is connected already.
+pub fn Schedule.connect(edit self, site: Str) -> Session? {
+  claim (result is none) == (old @connected).has(site)
+  claim if result is some(session) {
+    session.site == site and session.number > old @session_count and @is_connected(session)
   }
 
-  claim @queue == (old @queue).filter(place => place.site != site)
+  claim every name: Text {
+    (result is not none and name == site) or @connected.get(name) == (old @connected).get(name)
+  }
 
-  @queue.retain(place => place.site != site)
-  @connected.swap_remove(site)
+  if @connected.has(site) { return none }
+  @session_count += 1
+  @connected[site] = @session_count
+  Session { site, number: @session_count }
 }
 
-// Whether `site` is connected, and isn't in the queue already.
-pub spec fn Schedule.may_join(self, site: Str) -> Bool {
-  @connected.has(site) and every place in @queue { place.site != site }
+pub fn Schedule.disconnect(edit self, session: Session) {
+  // The session loses its place and its name, and the others keep theirs, in the same order.
+  claim every other: Session {
+    @is_connected(other) == (other != session and (old self).is_connected(other))
+  }
+
+  claim @queue == (old @queue).filter(place => place.session != session)
+
+  @queue.retain(place => place.session != session)
+  if @is_connected(session) { @connected.swap_remove(session.site) }
+}
+
+// Whether `session` is connected, and isn't in the queue already.
+pub spec fn Schedule.may_join(self, session: Session) -> Bool {
+  @is_connected(session) and every place in @queue { place.session != session }
 }
 
 // Puts a site at the back of the queue, or returns false if it may not join.
 pub fn Schedule.join(edit self, take place: Place) -> Bool {
-  claim result == (old self).may_join(old place.site)
+  claim result == (old self).may_join(old place.session)
   claim @queue == if result { old @queue + [old place] } else { old @queue }
 
-  is_queued = @queue.any(earlier => earlier.site == place.site)
-  if is_queued or not @connected.has(place.site) { return false }
+  is_queued = @queue.any(earlier => earlier.session == place.session)
+  if is_queued or not @is_connected(place.session) { return false }
   @queue.push(place)
   true
 }
@@ -148,7 +170,7 @@ pub fn Schedule.announce(edit self, budget: Budget, lasts: Duration, now: Monoto
   claim @keeps_usable_windows_of(old self, now)
   claim @announced_count == (result else old @announced_count)
 
-  @windows.retain((_, window) => window.is_open(now) or window.site is not none)
+  @windows.retain((_, window) => window.is_open(now) or window.holder is not none)
   if @windows.size >= max_windows {
     oldest = try @windows.keys().first_where(number => not @windows[number].is_live(now))
     @windows.retain((number, _) => number != oldest)
@@ -159,9 +181,9 @@ pub fn Schedule.announce(edit self, budget: Budget, lasts: Duration, now: Monoto
   @announced_count
 }
 
-// Whether `site` is at the front of the queue, and some window is open and free.
-pub spec fn Schedule.is_turn_of(self, site: Str, now: MonotonicTime) -> Bool {
-  @queue.first()?.site == site and any _, window in @windows { is_free(window, now) }
+// Whether `session` is at the front of the queue, and some window is open and free.
+pub spec fn Schedule.is_turn_of(self, session: Session, now: MonotonicTime) -> Bool {
+  @queue.first()?.session == session and any _, window in @windows { is_free(window, now) }
 }
 
 // Whether window `number` is open and free, and none that was announced before it is.
@@ -172,32 +194,32 @@ pub spec fn Schedule.is_oldest_free(self, number: Int, now: MonotonicTime) -> Bo
 }
 
 spec fn is_free(window: Window, now: MonotonicTime) -> Bool {
-  window.site is none and now < window.fades_at
+  window.holder is none and now < window.fades_at
 }
 
-// The number of the window that `site` could take now.
-pub fn Schedule.window_for(self, site: Str, now: MonotonicTime) -> Int? {
-  claim (result is not none) == @is_turn_of(site, now)
+// The number of the window that `session` could take now.
+pub fn Schedule.window_for(self, session: Session, now: MonotonicTime) -> Int? {
+  claim (result is not none) == @is_turn_of(session, now)
   claim if result is some(number) { @is_oldest_free(number, now) }
 
-  if @queue.first()?.site != site { return none }
+  if @queue.first()?.session != session { return none }
   for number, window in @windows {
-    if window.site is none and window.is_open(now) { return number }
+    if window.holder is none and window.is_open(now) { return number }
   }
 
   none
 }
 
-// Gives `site` a window if it's that site's turn, and returns the window's number.
-pub fn Schedule.take_window(edit self, site: Str, now: MonotonicTime) -> Int? {
+// Gives `session` a window if it has its turn, and returns the window's number.
+pub fn Schedule.take_window(edit self, session: Session, now: MonotonicTime) -> Int? {
   // The earliest queued site gets a window whenever one is free, and no other site ever does.
-  claim (result is not none) == (old self).is_turn_of(site, now)
+  claim (result is not none) == (old self).is_turn_of(session, now)
 
   // It gets the oldest free window, with all of its budget, and leaves the queue.
   claim if result is some(number) {
-    @connected.has(site)
+    @is_connected(session)
       and (old self).is_oldest_free(number, now)
-      and @windows[number] == Window { ..(old @windows)[number], site, used: 0 }
+      and @windows[number] == Window { ..(old @windows)[number], holder: session, used: 0 }
       and @queue == (old @queue)[1..]
       and @taken_count == old @taken_count + 1
   }
@@ -207,30 +229,37 @@ pub fn Schedule.take_window(edit self, site: Str, now: MonotonicTime) -> Int? {
     result == other or @windows.get(other) == (old @windows).get(other)
   }
 
-  number = try @window_for(site, now)
-  @windows[number].site = site
+  number = try @window_for(session, now)
+  @windows[number].holder = session
   @taken_count += 1
   _ = @queue.remove(0)
   number
 }
 
-// Whether window `number` is this site's, is still open, and has room for a fragment of `length`.
+// Whether window `number` is this session's, is still open, and has room for `length` more bytes
+// and their header.
 pub spec fn Schedule.can_carry(
   self,
   number: Int,
-  site: Str,
+  session: Session,
   length: Int,
   now: MonotonicTime,
 ) -> Bool {
   @windows.get(number) is some(window)
-    and window.site == site
+    and window.holder == session
     and now < window.fades_at
     and window.used + fragments.header_size + length <= window.budget
 }
 
 // Counts a fragment of `length` bytes against a window, or returns false if it can't be carried.
-pub fn Schedule.carry(edit self, number: Int, site: Str, length: Size, now: MonotonicTime) -> Bool {
-  claim result == (old self).can_carry(number, site, length, now)
+pub fn Schedule.carry(
+  edit self,
+  number: Int,
+  session: Session,
+  length: Size,
+  now: MonotonicTime,
+) -> Bool {
+  claim result == (old self).can_carry(number, session, length, now)
   claim if result {
     @windows[number].used == (old @windows)[number].used + fragments.header_size + length
   }
@@ -242,7 +271,7 @@ pub fn Schedule.carry(edit self, number: Int, site: Str, length: Size, now: Mono
 
   edit window = @windows.get(number) else return false
   used = window.used + fragments.header_size + length
-  if window.site != site or not window.is_open(now) or used > window.budget { return false }
+  if window.holder != session or not window.is_open(now) or used > window.budget { return false }
   window.used = used
   true
 }

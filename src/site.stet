@@ -7,7 +7,7 @@ import server/listener { Connection }
 import server/waiters
 import ./fragments { Fragment, MessageId, MessageSize, Progress }
 import ./inbox { Label, MessageKey }
-import ./schedule { Place }
+import ./schedule { Place, Session }
 import ./station { Station, Turn }
 
 const max_line_size = 256
@@ -50,15 +50,15 @@ fn parse_command(line: [u8]) -> Command? {
 
 // However the connection ends, even in a panic, the site loses its place and its name is freed.
 // `pending` has the messages that it has offered on this connection and has yet to finish.
-unique type Site { name: Text, pending: List<Offer> = [] } cleanup Station.disconnect(name)
+unique type Site { session: Session, pending: List<Offer> = [] } cleanup Station.disconnect(session)
 
 pub fn handle_connection(edit connection: Connection) {
   connection.mark_idle()
   name =
     parse_greeting(connection.read_line(max_line_size)) else return connection.send("ERR bad\n")
-  if not Station.connect(name) { return connection.send("ERR taken\n") }
+  session = Station.connect(name) else return connection.send("ERR taken\n")
 
-  var site = Site { name }
+  var site = Site { session }
   check_memory()
   connection.send("OK\n")
   loop {
@@ -82,7 +82,7 @@ fn check_memory() {
   if not config.has_memory_for_growth(reserved) { fail listener.EndReason.full }
 }
 
-fn Site.key(self, offer: Offer) -> MessageKey { MessageKey { site: @name, id: offer.id } }
+fn Site.key(self, offer: Offer) -> MessageKey { MessageKey { site: @session.site, id: offer.id } }
 
 // Returns the reply.
 fn Site.offer(edit self, offer: Offer) -> Text {
@@ -111,8 +111,8 @@ fn Site.progress(self, offer: Offer) -> Progress {
 fn Site.take_turn(edit self, edit connection: Connection) {
   // The fragments are planned for the budget of the window that this site took.
   claim before fragments.plan(_, budget) {
-    last Station.take_window(site) returned some(taken)
-      and site == old @name
+    last Station.take_window(session) returned some(taken)
+      and session == old @session
       and budget == taken.budget
   }
 
@@ -126,14 +126,14 @@ fn Site.take_turn(edit self, edit connection: Connection) {
   }
 
   // Just the bytes that it sent are counted against that window, and stored under its own name.
-  claim before Station.receive(_, _, _, _, payload) {
+  claim before Station.receive(_, _, _, _, _, payload) {
     last Connection.read_exact returned sent and payload == sent
   }
 
-  claim before Station.receive(window, key, _, _, _) {
+  claim before Station.receive(window, session, _, _, _, _) {
     last Station.take_window(_) returned some(taken)
       and window == taken.window
-      and key.site == old @name
+      and session == old @session
   }
 
   // A fragment's reply goes out as it was made.
@@ -142,9 +142,9 @@ fn Site.take_turn(edit self, edit connection: Connection) {
   }
 
   unsent = @pending.map(offer => @progress(offer))
-  turn = wait_for_window(edit connection, @name, unsent)
+  turn = wait_for_window(edit connection, @session, unsent)
   plan = fragments.plan(unsent, turn.budget)
-  logging.log(:info, "window taken", fields: [("site", "{@name}")], numbers: [
+  logging.log(:info, "window taken", fields: [("site", "{@session.site}")], numbers: [
     ("window", turn.window),
     ("fragments", plan.size),
   ])
@@ -181,8 +181,8 @@ fn send_request(edit connection: Connection, turn: Turn, plan: [Fragment]) {
 fn Site.deliver(edit self, window: Int, fragment: Fragment, payload: [u8]) -> Text {
   // The reply says what became of the fragment, so a site hears COMPLETE only as its message is.
   claim Station.receive.calls.size <= 1
-  claim last Station.receive(_, key, _, number, _) returned outcome
-    and (key.id, number) == (fragment.id, fragment.number)
+  claim last Station.receive(_, _, id, _, number, _) returned outcome
+    and (id, number) == (fragment.id, fragment.number)
     and result == match outcome {
       none => "LATE {fragment.id} {fragment.number}\n"
       some(:stored) => "STORED {fragment.id} {fragment.number}\n"
@@ -193,10 +193,10 @@ fn Site.deliver(edit self, window: Int, fragment: Fragment, payload: [u8]) -> Te
   at = @pending.find_where(offer => offer.id == fragment.id)
     else panic("a plan has only pending messages")
   offer = @pending[at]
-  arrival = Station.receive(window, @key(offer), offer.label, fragment.number, payload)
+  arrival = Station.receive(window, @session, offer.id, offer.label, fragment.number, payload)
     else return "LATE {offer.id} {fragment.number}\n"
 
-  fields: List<(LogLine, LogLine)> = [("site", "{@name}"), ("id", "{offer.id}")]
+  fields: List<(LogLine, LogLine)> = [("site", "{@session.site}"), ("id", "{offer.id}")]
   match arrival {
     :stored => "STORED {offer.id} {fragment.number}\n"
     :completed => {
@@ -214,7 +214,7 @@ fn Site.deliver(edit self, window: Int, fragment: Fragment, payload: [u8]) -> Te
   }
 }
 
-fn wait_for_window(edit connection: Connection, site: Str, unsent: [Progress]) -> Turn {
+fn wait_for_window(edit connection: Connection, session: Session, unsent: [Progress]) -> Turn {
   // A site takes a window only if it had sent nothing more when the master last looked. A close can
   // be hidden behind unread bytes, and they would be taken for a fragment that the window carried.
   claim before Station.take_window(_) { last Connection.buffered_size returned 0 }
@@ -230,7 +230,7 @@ fn wait_for_window(edit connection: Connection, site: Str, unsent: [Progress]) -
   connection.flush()
 
   byte_count = unsent.sum(message => message.size - message.received)
-  position = Station.join(Place { site, message_count: unsent.size, byte_count })
+  position = Station.join(Place { session, message_count: unsent.size, byte_count })
     else panic("a site is connected, and has left the queue, before it queues again")
   connection.write_timeout = 200ms
   connection.send("QUEUED {position}\n")
@@ -243,10 +243,10 @@ fn wait_for_window(edit connection: Connection, site: Str, unsent: [Progress]) -
   loop {
     has_turn = waiters.wait_in_queue(
       edit connection,
-      [site],
+      [station.waiter_key(session)],
       1s,
       waiters.WaitOptions {},
-      query => Station.answer_waiter(site, query),
+      query => Station.answer_waiter(session, query),
       _ => true,
     ) else false
 
@@ -256,7 +256,7 @@ fn wait_for_window(edit connection: Connection, site: Str, unsent: [Progress]) -
     }
 
     if connection.buffered_size() > 0 { fail UnaskedInput {} }
-    if has_turn and Station.take_window(site) is some(turn) { return turn }
+    if has_turn and Station.take_window(session) is some(turn) { return turn }
     if listener.is_stopping() { fail listener.EndReason.draining }
   }
 }

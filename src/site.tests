@@ -20,7 +20,7 @@ fn no_window_serves_two_sites() -> Bool {
   heard = Heard.windows()
   recorded = Station.usage().windows
   Set.of(heard.map(((number, _)) => number)).size == heard.size
-    and heard.all(((number, site)) => recorded.get(number)?.site == site)
+    and heard.all(((number, site)) => recorded.get(number)?.holder?.site == site)
 }
 
 // Serves the sites, and announces a window with each budget in turn, one every 100 ms.

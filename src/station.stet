@@ -2,9 +2,9 @@
 must only panic explicitly
 
 import server/waiters { Waiters }
-import ./fragments { Budget }
+import ./fragments { Budget, MessageId }
 import ./inbox { Inbox, Label, MessageKey }
-import ./schedule { Place, Schedule, Window }
+import ./schedule { Place, Schedule, Session, Window }
 
 pub shared port Station = State {
   connect,
@@ -24,7 +24,7 @@ pub shared port Station = State {
 }
 
 // Operators have to see the queue's order, which Waiters doesn't show. So the order is the
-// schedule's, and each site waits under its own name, which has an item when it's that site's turn.
+// schedule's, and each session waits under its own key, which has an item when it has its turn.
 pub type State {
   pub readonly schedule: Schedule = schedule.new(),
   pub readonly inbox: Inbox = inbox.new(),
@@ -51,25 +51,27 @@ pub fn new() -> State { State {} }
 
 // ## Taking turns
 
-pub fn State.connect(edit self, site: Str) -> Bool {
-  claim result == not (old @schedule).connected.has(site)
+pub fn State.connect(edit self, site: Str) -> Session? {
+  claim (result is none) == (old @schedule).connected.has(site)
+  claim if result is some(session) { session.site == site and @schedule.is_connected(session) }
   claim every name: Text {
-    @schedule.connected.has(name) == (name == site or (old @schedule).connected.has(name))
+    (result is not none and name == site)
+      or @schedule.connected.get(name) == (old @schedule).connected.get(name)
   }
 
   @schedule.connect(site)
 }
 
-pub fn State.disconnect(edit self, site: Str) {
-  // The site loses its place and its name, and the others keep their order.
-  claim every name: Text {
-    @schedule.connected.has(name) == (name != site and (old @schedule).connected.has(name))
+pub fn State.disconnect(edit self, session: Session) {
+  // The session loses its place and its name, and the others keep their order.
+  claim every other: Session {
+    @schedule.is_connected(other) == (other != session and (old @schedule).is_connected(other))
   }
 
-  claim @schedule.queue == (old @schedule).queue.filter(place => place.site != site)
+  claim @schedule.queue == (old @schedule).queue.filter(place => place.session != session)
   claim @has_woken_front()
 
-  @schedule.disconnect(site)
+  @schedule.disconnect(session)
   @wake_front(Clock.monotonic())
 }
 
@@ -77,7 +79,7 @@ pub fn State.connected_count(self) -> Size { @schedule.connected.size }
 
 // Returns the site's position in the queue, counting from 1, or none if it may not join.
 pub fn State.join(edit self, take place: Place) -> Size? {
-  claim (result is not none) == (old @schedule).may_join(old place.site)
+  claim (result is not none) == (old @schedule).may_join(old place.session)
   claim if result is none { @schedule.queue == old @schedule.queue }
   claim if result is some(position) {
     @schedule.queue == old @schedule.queue + [old place] and position == @schedule.queue.size
@@ -107,25 +109,27 @@ pub fn State.announce(edit self, budget: Budget, lasts: Duration) -> Int? {
   number
 }
 
-pub fn State.answer_waiter(edit self, site: Str, query: waiters.Query) -> waiters.Reply {
-  has_turn = @schedule.window_for(site, Clock.monotonic()) is not none
+pub fn waiter_key(session: Session) -> Text { "{session.number}" }
+
+pub fn State.answer_waiter(edit self, session: Session, query: waiters.Query) -> waiters.Reply {
+  has_turn = @schedule.window_for(session, Clock.monotonic()) is not none
   @waiting.answer(query, _ => if has_turn { 1 } else { 0 })
 }
 
 pub data Turn { window: Int, budget: Budget }
 
-pub fn State.take_window(edit self, site: Str) -> Turn? {
+pub fn State.take_window(edit self, session: Session) -> Turn? {
   // A site gets a turn just when it's at the front of the queue and a window is free.
   claim last Clock.monotonic returned now
-    and (result is not none) == (old @schedule).is_turn_of(site, now)
+    and (result is not none) == (old @schedule).is_turn_of(session, now)
   claim if result is none { identical(@schedule, old @schedule) }
 
-  // The turn names the oldest free window, which is now this site's, and has that window's budget,
-  // none of which is spent.
+  // The turn names the oldest free window, which is now this session's, and has that window's
+  // budget, none of which is spent.
   claim if result is some(turn) {
     last Clock.monotonic returned now
       and (old @schedule).is_oldest_free(turn.window, now)
-      and @schedule.windows[turn.window].site == site
+      and @schedule.windows[turn.window].holder == session
       and @schedule.windows[turn.window].budget == turn.budget
       and @schedule.windows[turn.window].used == 0
       and @schedule.queue == (old @schedule).queue[1..]
@@ -139,7 +143,7 @@ pub fn State.take_window(edit self, site: Str) -> Turn? {
   claim if result is not none { @has_woken_front() }
 
   now = Clock.monotonic()
-  window = try @schedule.take_window(site, now)
+  window = try @schedule.take_window(session, now)
   turn = Turn { window, budget: @schedule.windows[window].budget }
   @wake_front(now)  // Another window may be open too.
   turn
@@ -149,14 +153,18 @@ pub fn State.take_window(edit self, site: Str) -> Turn? {
 // that isn't woken notices up to a second late, when the trail may have faded.
 spec fn State.has_woken_front(self) -> Bool {
   last Clock.monotonic returned now
-    and if @schedule.queue.first() is some(front) and @schedule.is_turn_of(front.site, now) {
-      any Waiters.wake(_, key, available) returned _ { key == front.site.bytes and available > 0 }
+    and if @schedule.queue.first() is some(front) and @schedule.is_turn_of(front.session, now) {
+      any Waiters.wake(_, key, available) returned _ {
+        key == waiter_key(front.session).bytes and available > 0
+      }
     }
 }
 
 fn State.wake_front(edit self, now: MonotonicTime) {
   front = @schedule.queue.first() else return
-  if @schedule.window_for(front.site, now) is not none { @waiting.wake(front.site, 1) }
+  if @schedule.window_for(front.session, now) is not none {
+    @waiting.wake(waiter_key(front.session), 1)
+  }
 }
 
 // ## Messages
@@ -169,16 +177,17 @@ pub fn State.status(self, key: MessageKey, label: Label) -> inbox.Status {
 pub fn State.receive(
   edit self,
   window: Int,
-  key: MessageKey,
+  session: Session,
+  id: MessageId,
   label: Label,
   number: Int,
   payload: [u8],
 ) -> inbox.Arrival? {
-  // A fragment reaches the inbox only through its own site's window, and within the budget.
+  // A fragment reaches the inbox only through its own session's window, and within the budget.
   claim if result is none { identical(@inbox, old @inbox) }
   claim if result is not none {
     (old @schedule).windows.get(window) is some(before)
-      and before.site == key.site
+      and before.holder == session
       and @schedule.windows[window].used == before.used + fragments.header_size + payload.size
       and @schedule.windows[window].used <= before.budget
   }
@@ -191,23 +200,27 @@ pub fn State.receive(
 
   // It's refused only if that window can't carry it now.
   claim last Clock.monotonic returned now
-    and (result is not none) == (old @schedule).can_carry(window, key.site, payload.size, now)
+    and (result is not none) == (old @schedule).can_carry(window, session, payload.size, now)
 
   // The inbox gets that fragment, once, and its answer is passed on.
   claim Inbox.add.calls.size <= 1
   claim if result is some(arrival) {
     last Inbox.add(_, added_key, added_label, added_number, added) returned answer
-      and (added_key, added_label, added_number) == (key, label, number)
+      and (added_key.site, added_key.id) == (session.site, id)
+      and (added_label, added_number) == (label, number)
       and added == payload
       and answer == arrival
   }
 
   // A message is reported complete just when it enters the station's list of complete messages.
-  claim (result is some(:completed))
-    == (@inbox.complete.has(key) and not (old @inbox).complete.has(key))
+  claim {
+    key = MessageKey { site: session.site, id }
+    (result is some(:completed))
+      == (@inbox.complete.has(key) and not (old @inbox).complete.has(key))
+  }
 
-  if not @schedule.carry(window, key.site, payload.size, Clock.monotonic()) { return none }
-  @inbox.add(key, label, number, payload)
+  if not @schedule.carry(window, session, payload.size, Clock.monotonic()) { return none }
+  @inbox.add(MessageKey { site: session.site, id }, label, number, payload)
 }
 
 // ## What operators see
