@@ -181,14 +181,6 @@ test "of the sites that race for an open window, only the first in the queue get
   })
 }
 
-test "only one connection at a time has a site's name" with scenarios {
-  with_server(() => {
-    replies = simulate(only: [], () => tasks.map_index(3, i => send("twin-{i}", "SITE ridge\n")))
-    expect replies.sorted() == ["ERR taken\n", "ERR taken\n", "OK\n"]
-    expect send("latecomer", "SITE ridge\n") == "ERR taken\n"
-  })
-}
-
 test "an id is offered for one message, and a site needs one to queue" with scenarios {
   with_server(() => {
     expect send("ridge", "SITE ridge\nQUEUE\n") == "OK\nERR empty\n"
@@ -447,6 +439,82 @@ test "a message is numbered when it's completed, and keeps that number" with sce
   })
 }
 
+// ## Redials
+
+const reading_offer = "OFFER 1 9 fe01c405\n"
+
+fn expect_replaced(connection: Str, earlier_replies: Str = "") {
+  ending = write_bytes(connection, "", 200ms)
+  expect ending.bytes().utf8_lossy() == "{earlier_replies}ERR replaced\n"
+  expect ending.is_closed()
+}
+
+test "a redial replaces a queued connection, and starts afresh at the back" with scenarios {
+  with_server(() => {
+    since = checkpoint()
+    queue_site("ridge", "depth=142", 1)
+    queue_site("peak", "depth=142", 2)
+    expect send("redial", "SITE ridge\n") == "OK\n"
+    expect_replaced("ridge")
+    expect operate("QUEUE") == "OK 1\npeak messages=1 bytes=9\n"
+
+    expect send("redial", "QUEUE\n{reading_offer}QUEUE\n") == "ERR empty\nOK 0\nQUEUED 2\n"
+    expect operate("TRAIL 64 2000") == "OK 1\n"
+    expect receive("peak") == "WINDOW 1 64 1\nSEND 1 1 0 9\n"
+    expect receive("redial") == ""
+    expect since.log_lines().count(line => line.contains("warn")) == 1
+    expect since.was_logged(`warn: connection replaced site="ridge"`)
+  })
+}
+
+test "a redial replaces a connection at any point in its conversation" with scenarios {
+  queued = "{reading_offer}QUEUE\n"
+  (sent, has_window) = each(
+    ("", false),
+    ("OFFER 1 ", false),
+    (queued, false),
+    (queued + "early", false),
+    (queued, true),
+  )
+  with_server(() => {
+    if has_window { expect operate("TRAIL 64 60000") == "OK 1\n" }
+    expect send("ridge", "SITE ridge\n{sent}").starts_with("OK\n")
+    expect send("redial", "SITE ridge\n{queued}") == "OK\nOK 0\nQUEUED 1\n"
+    expect_replaced("ridge")
+  })
+}
+
+test "of twenty connections that give one name at once, just one is left" with scenarios {
+  with_server(() => {
+    replies = simulate(only: [], () => {
+      tasks.map_index(20, i => write_bytes("twin-{i}", "SITE ridge\n", 1s))
+    })
+
+    expect replies.count(reply => reply.is_closed() and reply.bytes() == "OK\nERR replaced\n") == 19
+    left = replies.find_where(reply => not reply.is_closed()) else panic("none is left")
+    expect replies[left].bytes() == "OK\n"
+    wait(2s)
+    expect send("twin-{left}", "{reading_offer}QUEUE\n") == "OK 0\nQUEUED 1\n"
+  })
+}
+
+test "a greeting that's refused leaves the old connection as it was" with scenarios {
+  (greeting, is_memory_short, refusal) =
+    each(("SITE ridge now\n", false, "ERR bad\n"), ("SITE ridge\n", true, "ERR full\n"))
+  with_server(() => {
+    since = checkpoint()
+    queue_site("ridge", "depth=142", 1)
+    runtime.simulate_memory_shortage(is_memory_short)
+    expect send("redial", greeting) == refusal
+    runtime.simulate_memory_shortage(false)
+
+    expect operate("QUEUE") == "OK 1\nridge messages=1 bytes=9\n"
+    expect operate("TRAIL 64 2000") == "OK 1\n"
+    expect send("ridge", fragment(1, 1, "depth=142")) == "WINDOW 1 64 1\nSEND 1 1 0 9\nCOMPLETE 1\n"
+    expect not since.was_logged("replaced")
+  })
+}
+
 // ## Limits
 
 test "once memory is short, a fragment gets ERR full and nothing that had arrived is lost"
@@ -517,7 +585,6 @@ test "a site that falls silent at its turn loses its name after 60 s, and can th
     wait(2m)  // Time in the queue doesn't count.
     expect operate("TRAIL 64 60000") == "OK 2\n"
     expect send("ridge", fragment(1, 2, "h=142")[..sent_size]) == "WINDOW 2 64 1\nSEND 1 2 4 5\n"
-    expect send("too-soon", "SITE ridge\n") == "ERR taken\n"
     expect_timeout("ridge")
 
     expect operate("TRAIL 64 1500") == "OK 3\n"

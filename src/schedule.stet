@@ -40,7 +40,7 @@ pub type Schedule {
   }
   claim every method { @session_count >= old @session_count }
 
-  // A site keeps its name until it disconnects.
+  // A site keeps its name until it disconnects or is replaced.
   claim every method except [connect, disconnect] { @connected == old @connected }
 
   // A site has one place in the queue at most.
@@ -49,7 +49,7 @@ pub type Schedule {
   }
 
   // The queue changes only when a site joins it, leaves it or takes its turn.
-  claim every method except [join, disconnect, take_window] { @queue == old @queue }
+  claim every method except [connect, join, disconnect, take_window] { @queue == old @queue }
 
   claim every number, window in @windows {
     number <= @announced_count
@@ -96,18 +96,23 @@ pub fn Schedule.is_connected(self, session: Session) -> Bool {
   @connected.get(session.site) == session.number
 }
 
-// Returns none if a site of that name is connected already.
-pub fn Schedule.connect(edit self, site: Str) -> Session? {
-  claim (result is none) == (old @connected).has(site)
-  claim if result is some(session) {
-    session.site == site and session.number > old @session_count and @is_connected(session)
+// Begins a session, which replaces any that the site had.
+pub fn Schedule.connect(edit self, site: Str) -> Session {
+  // It's the site's only session, and the other sites keep theirs.
+  claim result.site == site and result.number > old @session_count
+  claim every other: Session {
+    @is_connected(other)
+      == if other.site == site { other == result } else { (old self).is_connected(other) }
   }
 
-  claim every name: Text {
-    (result is not none and name == site) or @connected.get(name) == (old @connected).get(name)
-  }
+  // The site loses its place, and the others keep theirs, in the same order.
+  claim @queue == (old @queue).filter(place => place.session.site != site)
 
-  if @connected.has(site) { return none }
+  // Whatever came before, the new session has no place and no window.
+  claim every place in @queue { place.session != result }
+  claim every _, window in @windows { window.holder != result }
+
+  @queue.retain(place => place.session.site != site)
   @session_count += 1
   @connected[site] = @session_count
   Session { site, number: @session_count }
@@ -236,8 +241,8 @@ pub fn Schedule.take_window(edit self, session: Session, now: MonotonicTime) -> 
   number
 }
 
-// Whether window `number` is this session's, is still open, and has room for `length` more bytes
-// and their header.
+// Whether `session` is still connected, and window `number` is its own, is still open, and has room
+// for a fragment of `length`.
 pub spec fn Schedule.can_carry(
   self,
   number: Int,
@@ -245,7 +250,8 @@ pub spec fn Schedule.can_carry(
   length: Int,
   now: MonotonicTime,
 ) -> Bool {
-  @windows.get(number) is some(window)
+  @is_connected(session)
+    and @windows.get(number) is some(window)
     and window.holder == session
     and now < window.fades_at
     and window.used + fragments.header_size + length <= window.budget
@@ -269,6 +275,7 @@ pub fn Schedule.carry(
     (result and other == number) or @windows.get(other) == (old @windows).get(other)
   }
 
+  if not @is_connected(session) { return false }
   edit window = @windows.get(number) else return false
   used = window.used + fragments.header_size + length
   if window.holder != session or not window.is_open(now) or used > window.budget { return false }

@@ -6,7 +6,8 @@ fn Schedule.session(self, site: Str) -> Session {
 }
 
 fn Schedule.arrive(edit self, site: Str) {
-  expect @connect(site) is some(session) and @join(place_of(session))
+  session = @connect(site)
+  expect @join(place_of(session))
 }
 
 fn queued(sites: [Str]) -> Schedule {
@@ -50,10 +51,9 @@ test "the oldest free window goes first, even if a later one is larger or fades 
   }
 }
 
-test "a site that disconnects rejoins at the back" {
+test "a site that disconnects or redials rejoins at the back" {
   var schedule = queued(["a", "b", "c"])
-  expect schedule.connect("a") is none
-  schedule.disconnect(schedule.session("a"))
+  if each(true, false) { schedule.disconnect(schedule.session("a")) }
   schedule.arrive("a")
   expect schedule.queue.map(place => place.session.site) == ["b", "c", "a"]
 }
@@ -71,6 +71,21 @@ test "a site's next session can't use its last one's window, or be ended in its 
   expect not schedule.carry(1, second, 1, now)
   schedule.disconnect(first)
   expect schedule.is_connected(second) and schedule.queue == [place_of(second)]
+}
+
+test "a session that has been replaced can't queue, take a window or use the one that it took" {
+  var schedule = queued(["a"])
+  first = schedule.session("a")
+  now = Clock.monotonic()
+  for _ in 0..2 { _ = schedule.announce(64, 1s, now) }
+  expect schedule.take_window(first, now) == 1
+
+  second = schedule.connect("a")
+  expect not schedule.carry(1, each(first, second), 1, now)
+  expect not schedule.join(place_of(first))
+  expect schedule.join(place_of(second))
+  expect schedule.take_window(first, now) is none
+  expect schedule.take_window(second, now) == 2
 }
 
 test "only a connected site joins the queue, and not again until it has had its turn" {

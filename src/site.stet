@@ -8,7 +8,7 @@ import server/waiters
 import ./fragments { Fragment, MessageId, MessageSize, Progress }
 import ./inbox { Label, MessageKey }
 import ./schedule { Place, Session }
-import ./station { Station, Turn }
+import ./station { Admission, Station, Turn }
 
 const max_line_size = 256
 const max_name_size = 64
@@ -48,7 +48,7 @@ fn parse_command(line: [u8]) -> Command? {
   }
 }
 
-// However the connection ends, even in a panic, the site loses its place and its name is freed.
+// However the connection ends, even in a panic, its session loses any place and name that it has.
 // `pending` has the messages that it has offered on this connection and has yet to finish.
 unique type Site { session: Session, pending: List<Offer> = [] } cleanup Station.disconnect(session)
 
@@ -56,19 +56,50 @@ pub fn handle_connection(edit connection: Connection) {
   connection.mark_idle()
   name =
     parse_greeting(connection.read_line(max_line_size)) else return connection.send("ERR bad\n")
-  session = Station.connect(name) else return connection.send("ERR taken\n")
-
+  check_memory(name)
+  Admission { session, has_replaced } = Station.connect(name)
   var site = Site { session }
-  check_memory()
+  if has_replaced { logging.warn("connection replaced", [("site", "{name}")]) }
   connection.send("OK\n")
+  connection.flush()
+
+  // A redial breaks off whatever this connection is waiting for, even a write.
+  tasks.cancel_when(() => site.serve(edit connection), () => wait_for_redial(session)) catch e {
+    if Station.is_connected(session) { fail e }
+    send_replaced(edit connection)
+
+    // If this just returned, a peer that kept sending could hold the close up for 8 s.
+    fail listener.EndReason.closed
+  }
+}
+
+fn wait_for_redial(session: Session) {
+  _ = station.replacement_signal(session).wait_until(() => not Station.is_connected(session))
+}
+
+// A wait may end as usual just as a redial comes. The connection has to stop there, since its
+// messages are now another's to change, and a write that began after the cancel would reset it.
+fn check_connected(session: Session) {
+  if not Station.is_connected(session) { fail listener.EndReason.closed }
+}
+
+fn send_replaced(edit connection: Connection) {
+  connection.write_timeout = 0s
+  connection.send("ERR replaced\n")
+  connection.flush()
+  connection.mark_idle()
+}
+
+fn Site.serve(edit self, edit connection: Connection) {
   loop {
     connection.mark_idle()
     line = connection.read_line(max_line_size)
+    check_connected(@session)
     command = parse_command(line) else return connection.send("ERR bad\n")
     match command {
-      :offer(offer) => connection.send(site.offer(offer))
-      :queue if site.pending.is_empty() => connection.send("ERR empty\n")
-      :queue => site.take_turn(edit connection) catch UnaskedInput(_) {
+      :offer(offer) => connection.send(@offer(offer))
+      :queue if @pending.is_empty() => connection.send("ERR empty\n")
+      :queue => @take_turn(edit connection) catch UnaskedInput(_) {
         return connection.send("ERR bad\n")
       }
     }
@@ -77,8 +108,8 @@ pub fn handle_connection(edit connection: Connection) {
 
 // Messages are never freed, so they have to leave what operators need to collect them, even if
 // every connected site uses all that it can.
-fn check_memory() {
-  reserved = memory_for_operators + Station.connected_count() * memory_per_site
+fn check_memory(site: Str) {
+  reserved = memory_for_operators + Station.connected_count_with(site) * memory_per_site
   if not config.has_memory_for_growth(reserved) { fail listener.EndReason.full }
 }
 
@@ -153,9 +184,12 @@ fn Site.take_turn(edit self, edit connection: Connection) {
 
   // A fragment is read even if the window has faded, so that the site can stay connected.
   for fragment in plan {
-    if connection.read_exact(fragments.header_size) != fragment.header() { fail UnaskedInput {} }
+    header = connection.read_exact(fragments.header_size)
+    check_connected(@session)
+    if header != fragment.header() { fail UnaskedInput {} }
     payload = connection.read_exact(fragment.length)
-    check_memory()
+    check_connected(@session)
+    check_memory(@session.site)
     connection.send(@deliver(turn.window, fragment, payload))
   }
 }
@@ -228,6 +262,7 @@ fn wait_for_window(edit connection: Connection, session: Session, unsent: [Progr
   // A site that has stopped reading mustn't hold up the queue. So its earlier replies go out before
   // it joins, and it has little time to accept the one that follows.
   connection.flush()
+  check_connected(session)
 
   byte_count = unsent.sum(message => message.size - message.received)
   position = Station.join(Place { session, message_count: unsent.size, byte_count })
@@ -255,6 +290,7 @@ fn wait_for_window(edit connection: Connection, session: Session, unsent: [Progr
       fail listener.EndReason.closed
     }
 
+    check_connected(session)
     if connection.buffered_size() > 0 { fail UnaskedInput {} }
     if has_turn and Station.take_window(session) is some(turn) { return turn }
     if listener.is_stopping() { fail listener.EndReason.draining }

@@ -113,7 +113,7 @@ fn Pillow.answer(edit self, line: Str) -> List<Step> {
       @replies_due -= 1
       if @replies_due == 0 { [test_peers.send(0, "QUEUE\n")] } else { [] }
     }
-    ["OK" | "HAVE" | "QUEUED", ..] | ["ERR", "empty" | "taken"] => []
+    ["OK" | "HAVE" | "QUEUED", ..] | ["ERR", "empty" | "replaced"] => []
     else => panic("a site that follows the protocol was told {line}")
   }
 }

@@ -1,6 +1,7 @@
 // The state that all connections share. A panic here would end the whole server.
 must only panic explicitly
 
+import tasks
 import server/waiters { Waiters }
 import ./fragments { Budget, MessageId }
 import ./inbox { Inbox, Label, MessageKey }
@@ -9,7 +10,8 @@ import ./schedule { Place, Schedule, Session, Window }
 pub shared port Station = State {
   connect,
   disconnect,
-  connected_count,
+  is_connected,
+  connected_count_with,
   join,
   announce,
   answer_waiter,
@@ -33,7 +35,7 @@ pub type State {
   // The schedule's rules hold across the station's methods too, so none of them can swap it.
   claim every method { @schedule.keeps_windows_of(old @schedule) }
   claim every method except [take_window] { @schedule.keeps_holders_of(old @schedule) }
-  claim every method except [join, disconnect, take_window] {
+  claim every method except [connect, join, disconnect, take_window] {
     @schedule.queue == old @schedule.queue
   }
 
@@ -51,15 +53,38 @@ pub fn new() -> State { State {} }
 
 // ## Taking turns
 
-pub fn State.connect(edit self, site: Str) -> Session? {
-  claim (result is none) == (old @schedule).connected.has(site)
-  claim if result is some(session) { session.site == site and @schedule.is_connected(session) }
-  claim every name: Text {
-    (result is not none and name == site)
-      or @schedule.connected.get(name) == (old @schedule).connected.get(name)
+const replacements = tasks.Notify.new()
+
+// Is woken when `session` is replaced.
+pub fn replacement_signal(session: Session) -> tasks.Notify { replacements.derive(session.number) }
+
+pub data Admission { session: Session, has_replaced: Bool }
+
+pub fn State.connect(edit self, site: Str) -> Admission {
+  // A new session takes over from any that the site had, and the other sites keep theirs.
+  claim result.session.site == site and result.session.number > old @schedule.session_count
+  claim result.has_replaced == (old @schedule).connected.has(site)
+  claim every other: Session {
+    @schedule.is_connected(other)
+      == if other.site == site {
+        other == result.session
+      } else {
+        (old @schedule).is_connected(other)
+      }
   }
 
-  @schedule.connect(site)
+  // The site loses its place, and the others keep their order.
+  claim @schedule.queue == (old @schedule).queue.filter(place => place.session.site != site)
+  claim if result.has_replaced { @has_woken_front() }
+
+  earlier = @schedule.connected.get(site)
+  session = @schedule.connect(site)
+  if earlier is some(number) {
+    replacement_signal(Session { site, number }).wake_all()
+    @wake_front(Clock.monotonic())
+  }
+
+  Admission { session, has_replaced: earlier is not none }
 }
 
 pub fn State.disconnect(edit self, session: Session) {
@@ -75,7 +100,12 @@ pub fn State.disconnect(edit self, session: Session) {
   @wake_front(Clock.monotonic())
 }
 
-pub fn State.connected_count(self) -> Size { @schedule.connected.size }
+pub fn State.is_connected(self, session: Session) -> Bool { @schedule.is_connected(session) }
+
+// How many sites there would be once `site` had connected.
+pub fn State.connected_count_with(self, site: Str) -> Int {
+  @schedule.connected.size + if @schedule.connected.has(site) { 0 } else { 1 }
+}
 
 // Returns the site's position in the queue, counting from 1, or none if it may not join.
 pub fn State.join(edit self, take place: Place) -> Size? {
@@ -173,7 +203,8 @@ pub fn State.status(self, key: MessageKey, label: Label) -> inbox.Status {
   @inbox.status(key, label)
 }
 
-// Returns none if the window couldn't carry the fragment, since it had faded.
+// Returns none if the window couldn't carry the fragment, since it had faded or its session was
+// over.
 pub fn State.receive(
   edit self,
   window: Int,
@@ -183,10 +214,12 @@ pub fn State.receive(
   number: Int,
   payload: [u8],
 ) -> inbox.Arrival? {
-  // A fragment reaches the inbox only through its own session's window, and within the budget.
+  // A fragment reaches the inbox only through its own session's window, and within the budget. A
+  // session that has been replaced stores nothing.
   claim if result is none { identical(@inbox, old @inbox) }
   claim if result is not none {
-    (old @schedule).windows.get(window) is some(before)
+    (old @schedule).is_connected(session)
+      and (old @schedule).windows.get(window) is some(before)
       and before.holder == session
       and @schedule.windows[window].used == before.used + fragments.header_size + payload.size
       and @schedule.windows[window].used <= before.budget
