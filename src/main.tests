@@ -484,6 +484,119 @@ test "a redial replaces a connection at any point in its conversation" with scen
   })
 }
 
+test "an old connection's close doesn't disturb the new one" with scenarios {
+  with_server(() => {
+    queue_site("ridge", "depth=142", 1)
+    expect send("redial", "SITE ridge\n{reading_offer}QUEUE\n") == "OK\nOK 0\nQUEUED 1\n"
+    close("ridge")
+    wait(2s)
+    expect operate("QUEUE") == "OK 1\nridge messages=1 bytes=9\n"
+    expect operate("TRAIL 64 2000") == "OK 1\n"
+    expect receive("redial") == "WINDOW 1 64 1\nSEND 1 1 0 9\n"
+  })
+}
+
+test "a redial in mid-window carries on after the last whole fragment, in a new window"
+    with scenarios {
+  with_server(() => {
+    queue_site("ridge", "depth=142", 1)
+    expect operate("TRAIL 14 60000") == "OK 1\n"
+    expect send("ridge", fragment(1, 1, "depth=") + "QUEUE\n")
+      == "WINDOW 1 14 1\nSEND 1 1 0 6\nSTORED 1 1\nQUEUED 1\n"
+    expect operate("TRAIL 64 60000") == "OK 2\n"
+    expect send("ridge", fragment(1, 2, "142")[..9]) == "WINDOW 2 64 1\nSEND 1 2 6 3\n"
+
+    expect send("redial", "SITE ridge\n") == "OK\n"
+    expect send("ridge", "42") == "ERR replaced\n"
+    expect send("redial", "{reading_offer}QUEUE\n") == "OK 6\nQUEUED 1\n"
+    expect consistently(2s, () => receive("redial") == "")
+    expect operate("PARTIAL") == "OK 1\nridge 1 size=9 received=6 fragments=1\n"
+
+    expect operate("TRAIL 64 2000") == "OK 3\n"
+    expect send("redial", fragment(1, 2, "142")) == "WINDOW 3 64 1\nSEND 1 2 6 3\nCOMPLETE 1\n"
+    expect operate("WINDOWS").contains("\n2 ridge budget=64 used=0\n")
+    expect operate("MESSAGES\nREAD ridge 1") == "OK 1\n1 ridge 1 size=9\nOK 9\ndepth=142\n"
+  })
+}
+
+test "a redial is told HAVE for a message whose COMPLETE was never read" with scenarios {
+  with_server(() => {
+    give_window("ridge", "depth=142", 64)
+    expect write_bytes("ridge", fragment(1, 1, "depth=142"), 0s).bytes().is_empty()
+    expect operate("MESSAGES") == "OK 1\n1 ridge 1 size=9\n"
+    expect send("redial", "SITE ridge\n{reading_offer}") == "OK\nHAVE\n"
+    expect operate("MESSAGES") == "OK 1\n1 ridge 1 size=9\n"
+    expect_replaced("ridge", "COMPLETE 1\n")
+  })
+}
+
+test "a redial replaces a connection that has stopped reading" with scenarios {
+  with_server(() => {
+    // These replies come to more than the 64 KB that may be unread.
+    _ = write_bytes("ridge", "SITE ridge\n" + reading_offer.repeat(15_000), 0s)
+    wait(10s)
+    expect send("redial", "SITE ridge\n{reading_offer}QUEUE\n") == "OK\nOK 0\nQUEUED 1\n"
+    ending = write_bytes("ridge", "", 200ms)
+    expect ending.is_closed() and ending.bytes().size < "OK 0\n".size * 15_000
+  })
+}
+
+// Sends each connection its bytes at the same moment, and returns what each got back.
+fn race(writes: [(Text, List<u8>)]) -> List<Text> {
+  simulate(only: [], () => tasks.map(writes, ((connection, bytes)) => send(connection, bytes)))
+}
+
+test "a fragment that races with a redial is stored once or not at all" with scenarios {
+  with_server(() => {
+    since = checkpoint()
+    give_window("ridge", "depth=142", 64)
+    replies = race([
+      ("ridge", fragment(1, 1, "depth=142")),
+      ("redial", concat(["SITE ridge\n", reading_offer, "QUEUE\n"])),
+    ])
+
+    if replies[0] == "COMPLETE 1\nERR replaced\n" {
+      expect replies[1] == "OK\nHAVE\nERR empty\n"
+    } else {
+      expect replies == ["ERR replaced\n", "OK\nOK 0\nQUEUED 1\n"]
+      expect operate("TRAIL 64 2000") == "OK 2\n"
+      expect send("redial", fragment(1, 1, "depth=142"))
+        == "WINDOW 2 64 1\nSEND 1 1 0 9\nCOMPLETE 1\n"
+    }
+
+    expect operate("MESSAGES\nREAD ridge 1") == "OK 1\n1 ridge 1 size=9\nOK 9\ndepth=142\n"
+    expect since.log_lines().count(line => line.contains("message reassembled")) == 1
+  })
+}
+
+test "a trail that races with a redial goes to the old connection or the next site, never the new"
+    with scenarios {
+  with_server(() => {
+    queue_site("ridge", "depth=142", 1)
+    queue_site("peak", "depth=142", 2)
+    replies = race([
+      ("operator", concat(["TRAIL 64 100\n"])),
+      ("redial", concat(["SITE ridge\n", reading_offer, "QUEUE\n"])),
+    ])
+
+    window = "WINDOW 1 64 1\nSEND 1 1 0 9\n"
+    has_peak_won = receive("peak") == window
+    expect_replaced("ridge", if has_peak_won { "" } else { window })
+    expect replies[1] == "OK\nOK 0\nQUEUED 2\n"
+      or (has_peak_won and replies[1] == "OK\nOK 0\nQUEUED 1\n")
+  })
+}
+
+test "a QUEUE that races with a redial leaves the new connection out of the queue" with scenarios {
+  with_server(() => {
+    expect send("ridge", "SITE ridge\n{reading_offer}") == "OK\nOK 0\n"
+    replies = race([("ridge", concat(["QUEUE\n"])), ("redial", concat(["SITE ridge\n"]))])
+    expect replies[0].trim_prefix("QUEUED 1\n") == "ERR replaced\n" and replies[1] == "OK\n"
+    expect operate("QUEUE") == "OK 0\n"
+    expect send("redial", "{reading_offer}QUEUE\n") == "OK 0\nQUEUED 1\n"
+  })
+}
+
 test "of twenty connections that give one name at once, just one is left" with scenarios {
   with_server(() => {
     replies = simulate(only: [], () => {

@@ -61,7 +61,6 @@ pub fn handle_connection(edit connection: Connection) {
   var site = Site { session }
   if has_replaced { logging.warn("connection replaced", [("site", "{name}")]) }
   connection.send("OK\n")
-  connection.flush()
 
   // A redial breaks off whatever this connection is waiting for, even a write.
   tasks.cancel_when(() => site.serve(edit connection), () => wait_for_redial(session)) catch e {
@@ -75,10 +74,13 @@ pub fn handle_connection(edit connection: Connection) {
 
 fn wait_for_redial(session: Session) {
   _ = station.replacement_signal(session).wait_until(() => not Station.is_connected(session))
+
+  // Canceling a write resets the connection, so one that has room gets a moment to finish first.
+  _ = tasks.sleep(20ms)
 }
 
-// A wait may end as usual just as a redial comes. The connection has to stop there, since its
-// messages are now another's to change, and a write that began after the cancel would reset it.
+// This follows each wait, since a redial may have come meanwhile. The site's messages are then
+// another connection's to change, and this one has nothing more to answer.
 fn check_connected(session: Session) {
   if not Station.is_connected(session) { fail listener.EndReason.closed }
 }
