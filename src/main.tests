@@ -784,6 +784,7 @@ type Action =
   | transmit(Ridge)
   | garble(Ridge)
   | hang_up(Ridge)
+  | redial(Ridge)
   | silence
 
 // Most of these are what a working network does, so that messages get somewhere.
@@ -816,14 +817,22 @@ fn act(edit master: Model, action: Action) -> (Ridge, List<u8>)? {
     :brief_trail(budget) =>
       expect operate("TRAIL {budget} 20") == "OK {master.announce(budget, true)}\n"
     :hang_up(ridge) => {
-      if master.links[Int(ridge)].is_connected { close(ridge.name) }
+      if master.links[Int(ridge)].is_connected { close(master.connection(ridge)) }
       master.hang_up(ridge)
+    }
+    :redial(ridge) => {
+      earlier = master.connection(ridge)
+      was_connected = master.links[Int(ridge)].is_connected
+      master.redial(ridge)
+      expect send(master.connection(ridge), "SITE {ridge.name}\n")
+        == replace(edit master.links[Int(ridge)].unread, "")
+      if was_connected { expect_replaced(earlier) }
     }
     :silence => {
       wait(62s)
       for ridge in Ridge.all {
         if master.links[Int(ridge)].is_connected and not master.queue.has(ridge) {
-          expect write_bytes(ridge.name, "", 200ms).is_closed()
+          expect write_bytes(master.connection(ridge), "", 200ms).is_closed()
         }
       }
 
@@ -841,10 +850,11 @@ test "every reply and listing agrees with a plain model" (rounds: [Round; 10]) w
     for action in rounds.flat_map(round => round.actions()) {
       sent = act(edit master, action)
       for ridge in Ridge.all {
+        connection = master.connection(ridge)
         edit link = master.links[Int(ridge)]
         if not link.is_connected { continue }
         bytes: List<u8> = if sent is some((sender, bytes)) and sender == ridge { bytes } else { [] }
-        expect send(ridge.name, bytes) == replace(edit link.unread, "")
+        expect send(connection, bytes) == replace(edit link.unread, "")
       }
 
       views = master.views()

@@ -25,6 +25,7 @@ pub type Model {
   pub links: List<Link> = List.filled(3, Link {}),  // by ridge
   pub readonly queue: List<Ridge> = [],
   messages: List<List<Message>> = List.filled(3, List.filled(2, Message {})),  // by ridge and id
+  redial_counts: List<Int> = List.filled(3, 0),                                // by ridge
   trails: List<Trail> = [],
   completed: List<(Ridge, Int)> = [],
 }
@@ -56,6 +57,17 @@ pub fn Model.hang_up(edit self, ridge: Ridge) {
   @links[Int(ridge)] = Link {}
   @queue.retain(queued => queued != ridge)
 }
+
+// The site gives its name on a new connection, and any old one has then disconnected.
+pub fn Model.redial(edit self, ridge: Ridge) {
+  @hang_up(ridge)
+  @redial_counts[Int(ridge)] += 1
+  @links[Int(ridge)].is_connected = true
+  @tell(ridge, "OK")
+}
+
+// What the test calls the site's latest connection.
+pub fn Model.connection(self, ridge: Ridge) -> Text { "{ridge.name}-{@redial_counts[Int(ridge)]}" }
 
 // Returns the window's number. A brief one has faded before anything else happens.
 pub fn Model.announce(edit self, budget: Int, is_brief: Bool) -> Int {

@@ -45,6 +45,8 @@ fn run_master(budgets: [Budget]) {
 data Pillow {
   name: Text,
   messages: List<List<u8>>,
+  boot: Int = 0,  // tells apart the runs of a logger that resets without closing its connection
+  is_replaced: Bool = false,
   completed: List<Int> = [],
   budget_left: Int = 0,
   replies_due: Int = 0,
@@ -52,16 +54,19 @@ data Pillow {
   outbox: List<u8> = [],  // bytes that go out a moment later, unless it has redialed by then
 }
 
+fn Pillow.peer(self) -> Text { "{@name}/{@boot}" }
+
 fn dial(after_ms: Int) -> Step { Step { after_ms, action: :dial(port) } }
 
 fn Pillow.hear(edit self, event: PeerEvent, edit received: List<u8>) -> List<Step> {
   match event.kind {
     :opened => {
       @connection = event.connection
+      @is_replaced = false
       @outbox = @greeting().into_bytes()
       [Step { action: :wake }]
     }
-    :ended | :reset | :refused => [dial(20)]
+    :ended | :reset | :refused => if @is_replaced { [] } else { [dial(20)] }
     :timer if event.connection != @connection => []
     :timer => [Step { action: :send(replace(edit @outbox, [])) }]
     :bytes => {
@@ -113,14 +118,18 @@ fn Pillow.answer(edit self, line: Str) -> List<Step> {
       @replies_due -= 1
       if @replies_due == 0 { [test_peers.send(0, "QUEUE\n")] } else { [] }
     }
-    ["OK" | "HAVE" | "QUEUED", ..] | ["ERR", "empty" | "replaced"] => []
+    ["ERR", "replaced"] => {
+      @is_replaced = true
+      []
+    }
+    ["OK" | "HAVE" | "QUEUED", ..] | ["ERR", "empty"] => []
     else => panic("a site that follows the protocol was told {line}")
   }
 }
 
 // Runs each pillow with the script at the same index, until the windows are over.
 fn relay(edit pillows: List<Pillow>, scripts: [List<Step>], budgets: [Budget]) {
-  clients = List.filled_by(pillows.size, i => Client { name: pillows[i].name, steps: scripts[i] })
+  clients = List.filled_by(pillows.size, i => Client { name: pillows[i].peer(), steps: scripts[i] })
   _ = always(
     no_window_serves_two_sites,
     () => with_peers(
@@ -128,7 +137,7 @@ fn relay(edit pillows: List<Pillow>, scripts: [List<Step>], budgets: [Budget]) {
       [],
       clients,
       (event, received) => {
-        edit pillow = pillows.first_where(each_pillow => each_pillow.name == event.peer)
+        edit pillow = pillows.first_where(each_pillow => each_pillow.peer() == event.peer)
           else panic("an unknown peer")
         pillow.hear(event, edit received)
       },
@@ -230,4 +239,37 @@ test "every message arrives whole, for any budgets and disconnections" (
   }
 
   expect Station.partial_messages(none, 1).is_empty() and Station.queue().is_empty()
+}
+
+// Site a boots three times, at `boot_times`, and never closes a connection. Site b stays connected.
+fn relay_with_resets(boot_times: [Pause; 3], budgets: [Budget]) -> List<Pillow> {
+  var pillows = List.filled_by(3, boot => Pillow { ..pillow_with("a", ["depth=142", "a!"]), boot })
+  pillows.push(pillow_with("b", ["depth=87", "b!"]))
+  scripts: List<List<Step>> = List.filled_by(4, i => [dial(if i < 3 { boot_times[i] } else { 10 })])
+  relay(edit pillows, scripts, budgets)
+
+  for id in 0..2 {
+    expect pillows[..3].count(pillow => pillow.completed.has(id)) <= 1
+  }
+
+  pillows
+}
+
+test "whenever a site redials without closing, its messages arrive whole, and once" (
+  boot_times: [Pause; 3],
+  weak: [SmallBudget; 4],
+) {
+  pillows = relay_with_resets(boot_times, List.filled_by(8, i => if i < 4 { weak[i] } else { 64 }))
+  expect pillows.all(pillow => pillow.has_arrived(0) and pillow.has_arrived(1))
+  expect pillows[..3].count(pillow => pillow.is_replaced) == 2 and not pillows[3].is_replaced
+}
+
+test "whatever the network does to a site that redials, only its true messages arrive" {
+  // One redial comes with a trail, and the other with a fragment.
+  for pillow in simulate(() => relay_with_resets([5, 100, 310], [14, 14, 14, 64, 64])) {
+    for id, _ in pillow.messages {
+      is_stored = Station.message(MessageKey { site: pillow.name, id: u32(id) }) is not none
+      expect pillow.has_arrived(id) or not (is_stored or pillow.completed.has(id))
+    }
+  }
 }
