@@ -20,3 +20,9 @@ test "the pages of partial messages have each one once, by site and then by id" 
     unlisted.remove_range(0, page.size)
   }
 }
+
+test "a site that redials counts once toward the memory" {
+  var state = new()
+  for site in ["a", "b", "a"] { _ = state.connect(site) }
+  expect state.connected_count_with("a") == 2 and state.connected_count_with("c") == 3
+}

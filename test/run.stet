@@ -1,5 +1,5 @@
-// Tries the built server on real sockets, with the largest sizes, with many sites, and with
-// too little memory.
+// Tries the built server on real sockets, with the largest sizes, with many sites, with redials,
+// and with too little memory.
 // PROGRAM is its path, and PORT and the next port are free.
 import crc
 import exec
@@ -20,6 +20,11 @@ fn main() {
     send_a_byte_at_a_time(port, edit operator)
     queue_many_sites(port, edit operator)
     flood_and_hang_up(port, edit operator)
+    redial_without_a_pause(port)
+    redial_all_at_once(port)
+    replace_a_deaf_site(port)
+    replace_in_the_largest_window(port, edit operator)
+    replace_many_sites(port, edit operator)
   })
 
   with_server(port, "32M", (edit operator) => {
@@ -102,8 +107,8 @@ fn sign_on(port: net.Port, name: Str, messages: [List<u8>]) -> Client {
   site
 }
 
-fn Client.offer(edit self, id: Int, bytes: [u8]) {
-  ensure(@ask("OFFER {id} {bytes.size} {Int(crc.crc32(0, bytes)).hex(8)}"), "OK 0")
+fn Client.offer(edit self, id: Int, bytes: [u8], reply: Str = "OK 0") {
+  ensure(@ask("OFFER {id} {bytes.size} {Int(crc.crc32(0, bytes)).hex(8)}"), reply)
 }
 
 // Opens a window, which `site` has to get, and returns how many messages it completed.
@@ -207,6 +212,102 @@ fn flood_and_hang_up(port: net.Port, edit operator: Client) {
   ensure("{completed} complete", "1 complete")
 }
 
+fn ensure_prompt(since: MonotonicTime) {
+  if Clock.monotonic() - since > 1s { panic("that took over a second") }
+}
+
+// Waits until the master has closed the whole connection, and not just its own sending side.
+fn Client.ensure_cut_off(self, since: MonotonicTime) {
+  while Net.write_some(@socket, "x") is not :closed {
+    ensure_prompt(since)
+    _ = tasks.sleep(10ms)
+  }
+}
+
+// A redial may be handled before the close that came ahead of it.
+fn redial_without_a_pause(port: net.Port) {
+  messages: List<List<u8>> = [noise(6, 9)]
+  for _ in 0..1000 {
+    var site = sign_on(port, "hasty", messages)
+    ensure(site.ask("QUEUE"), "QUEUED 1")
+  }
+}
+
+fn redial_all_at_once(port: net.Port) {
+  var twins = List.filled_by(20, _ => dial(port)), left_count = 0
+  for edit twin in twins { twin.connection.send("SITE twin\n") }
+  for edit twin in twins { ensure(twin.line(), "OK") }
+  for edit twin in twins {
+    reply = twin.ask("QUEUE")
+    if reply == "ERR empty" { left_count += 1 } else { ensure(reply, "ERR replaced") }
+  }
+
+  ensure("{left_count} left", "1 left")
+}
+
+// The old connection repeats its offer and reads nothing, until the master stops reading too.
+fn replace_a_deaf_site(port: net.Port) {
+  deaf = sign_on(port, "deaf", [])
+  offers = "OFFER 0 1 0\n".repeat(1000)
+  while tasks.limit_waits(1s, () => Net.write(deaf.socket, offers)) is :sent {}
+
+  since = Clock.monotonic()
+  var site = sign_on(port, "deaf", [noise(7, 9)])
+  ensure(site.ask("QUEUE"), "QUEUED 1")
+  ensure_prompt(since)
+  while Net.peek(deaf.socket) is not :broken {
+    ensure_prompt(since)
+    _ = tasks.sleep(10ms)
+  }
+}
+
+// The redial comes while the master is still reading the burst, and the old connection keeps
+// sending.
+fn replace_in_the_largest_window(port: net.Port, edit operator: Client) {
+  messages = List.filled_by(1000, seed => noise(seed, 992))
+  var earlier = sign_on(port, "reset", messages)
+  ensure(earlier.ask("QUEUE"), "QUEUED 1")
+  _ = fill_window(edit earlier, edit operator, messages, largest_budget)
+
+  since = Clock.monotonic()
+  var site = sign_on(port, "reset", []), completed = 0
+  loop {
+    reply = earlier.line()
+    if reply == "ERR replaced" { break }
+    ensure(reply, "COMPLETE {completed}")
+    completed += 1
+  }
+
+  earlier.ensure_cut_off(since)
+  for id, bytes in messages {
+    site.offer(id, bytes, if id < completed { "HAVE" } else { "OK 0" })
+  }
+
+  if completed < messages.size {
+    ensure(site.ask("QUEUE"), "QUEUED 1")
+    completed += use_window(edit site, edit operator, messages, largest_budget)
+  }
+
+  ensure("{completed} complete", "1000 complete")
+  ensure_arrived(edit operator, "reset", messages)
+}
+
+// They redial from the back, so the queue ends up reversed.
+fn replace_many_sites(port: net.Port, edit operator: Client) {
+  messages: List<List<u8>> = [noise(8, 9)]
+  var earlier = List.filled_by(250, i => sign_on(port, "crowd-{i}", messages))
+  var later = List<Client>()
+  for i, edit site in earlier { ensure(site.ask("QUEUE"), "QUEUED {i + 1}") }
+  for i in reverse 0..250 {
+    var site = sign_on(port, "crowd-{i}", messages)
+    ensure(site.ask("QUEUE"), "QUEUED 250")
+    later.push(site)
+  }
+
+  for edit site in earlier { ensure(site.line(), "ERR replaced") }
+  for edit site in later { _ = use_window(edit site, edit operator, messages, 64) }
+}
+
 // A full server turns a newcomer away. Its queued sites keep their places, and operators get in.
 fn run_out_of_connections(port: net.Port, edit operator: Client) {
   ensure(operator.ask("MESSAGES"), "OK 0")
@@ -223,6 +324,8 @@ fn run_out_of_connections(port: net.Port, edit operator: Client) {
   }
 
   if sites.size < 10 { panic("the server filled too soon") }
+  var redial = dial(port)
+  ensure(redial.ask("SITE site-0"), "ERR full")
   var latecomer = dial(port + 1)
   ensure(
     latecomer.list("QUEUE").join(","),
