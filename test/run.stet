@@ -220,7 +220,7 @@ fn ensure_prompt(since: MonotonicTime) {
 fn Client.ensure_cut_off(self, since: MonotonicTime) {
   while Net.write_some(@socket, "x") is not :closed {
     ensure_prompt(since)
-    _ = tasks.sleep(10ms)
+    if tasks.sleep(10ms) is not :woke { panic("the test was canceled") }
   }
 }
 
@@ -257,7 +257,7 @@ fn replace_a_deaf_site(port: net.Port) {
   ensure_prompt(since)
   while Net.peek(deaf.socket) is not :broken {
     ensure_prompt(since)
-    _ = tasks.sleep(10ms)
+    if tasks.sleep(10ms) is not :woke { panic("the test was canceled") }
   }
 }
 
