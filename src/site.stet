@@ -53,6 +53,15 @@ fn parse_command(line: [u8]) -> Command? {
 unique type Site { session: Session, pending: List<Offer> = [] } cleanup Station.disconnect(session)
 
 pub fn handle_connection(edit connection: Connection) {
+  // Only a greeting that's accepted can replace a connection, and only one of the name that it
+  // gave.
+  claim Station.connect.calls.size <= 1
+  claim before Station.connect(site) {
+    last parse_greeting returned some(name)
+      and site == name
+      and last config.has_memory_for_growth returned true
+  }
+
   connection.mark_idle()
   name =
     parse_greeting(connection.read_line(max_line_size)) else return connection.send("ERR bad\n")

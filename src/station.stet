@@ -45,6 +45,8 @@ pub type State {
 
   claim every method except [connect, disconnect] { @schedule.connected == old @schedule.connected }
 
+  claim every method { @schedule.session_count >= old @schedule.session_count }
+
   // So do the inbox's, and only a fragment changes it.
   claim every method { @inbox.keeps_complete_of(old @inbox) }
   claim every method except [receive] { identical(@inbox, old @inbox) }
@@ -88,6 +90,11 @@ pub fn State.connect(edit self, site: Str) -> Admission {
 }
 
 pub fn State.disconnect(edit self, session: Session) {
+  // The late close of a session that was replaced costs nobody a name or a place.
+  claim if not (old @schedule).is_connected(session) {
+    @schedule.connected == old @schedule.connected and @schedule.queue == old @schedule.queue
+  }
+
   // The session loses its place and its name, and the others keep their order.
   claim every other: Session {
     @schedule.is_connected(other) == (other != session and (old @schedule).is_connected(other))
@@ -153,6 +160,9 @@ pub fn State.take_window(edit self, session: Session) -> Turn? {
   claim last Clock.monotonic returned now
     and (result is not none) == (old @schedule).is_turn_of(session, now)
   claim if result is none { identical(@schedule, old @schedule) }
+
+  // No window is wasted on a session that has ended or been replaced.
+  claim if result is not none { (old @schedule).is_connected(session) }
 
   // The turn names the oldest free window, which is now this session's, and has that window's
   // budget, none of which is spent.
