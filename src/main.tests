@@ -700,10 +700,12 @@ test "a site that falls silent at its turn loses its name after 60 s, and can th
     expect send("ridge", fragment(1, 2, "h=142")[..sent_size]) == "WINDOW 2 64 1\nSEND 1 2 4 5\n"
     expect_timeout("ridge")
 
+    since = checkpoint()
     expect operate("TRAIL 64 1500") == "OK 3\n"
     expect send("redial", "SITE ridge\n{offer(1, "depth=142")}QUEUE\n")
       == "OK\nOK 4\nQUEUED 1\nWINDOW 3 64 1\nSEND 1 2 4 5\n"
     expect send("redial", fragment(1, 2, "h=142")) == "COMPLETE 1\n"
+    expect not since.was_logged("replaced")
   })
 }
 
@@ -731,7 +733,9 @@ test "a site that's silent outside the queue loses its name after 60 s" with sce
   with_server(() => {
     expect send("ridge", lines) == replies
     expect_timeout("ridge")
+    since = checkpoint()
     expect send("redial", "SITE ridge\n") == "OK\n"
+    expect not since.was_logged("replaced")
   })
 }
 
