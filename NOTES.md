@@ -19,6 +19,13 @@ None.
 12. A redial never gains a site a window or an earlier place in the queue.
 13. Whenever a redial comes, a message still arrives as exactly its bytes, and is reported complete
     only once.
+14. No restart, crash or power cut takes back anything that a site or an operator was told about a
+    message.
+15. Across restarts too, a message arrives as exactly its bytes, is reported complete only once, and
+    keeps its number.
+16. A slow disk never makes a fragment late. `TRAIL`, a greeting and another site's turn never wait
+    for the disk.
+17. A start that's refused leaves what's saved as it was.
 
 ## Other rules
 - A site's messages go in the order that it offered them. One that would fit a whole window is still
@@ -41,6 +48,14 @@ None.
   any caller, but its site counts only once toward the memory.
 - A site whose link dies without a close keeps its place and its name until it redials, until TCP
   notices, in 100 to 200 s, or until it has been silent for 60 s after its turn.
-- Partial and complete messages are kept until the server stops. Once memory is short, every fragment
-  and every greeting gets `ERR full`, and operators can still list and read messages. It's short when
-  the messages, 2 MB for operators and 256 KB for each connected site come to 70% of the limit.
+- Partial and complete messages are kept for good, in memory as well as in the folder. Once memory is
+  short, every fragment and every greeting gets `ERR full`, and operators can still list and read
+  messages. It's short when the messages, 2 MB for operators and 256 KB for each connected site come to
+  70% of the limit. A master that stopped then starts again under the same limit.
+- Operators see the messages as they're saved, so they never wait for the disk or get `ERR disk`. A
+  fragment that's still being saved shows only in its window's `used`.
+- An offer waits for the disk only while a fragment of that same message is being saved.
+- A fragment that arrived in time is saved as soon as the disk allows, even if its site has since got
+  `ERR disk`, hung up or redialed. Its message's time is still that of its arrival.
+- A connection that's replaced isn't sent the replies that were still waiting for the disk. One that
+  ends with `ERR bad` or `ERR full` is sent them first.
