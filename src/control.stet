@@ -1,5 +1,6 @@
 // Handles a connection from an operator, or from the radio's trail detector.
 import logging
+import time
 import server/listener
 import ./fragments { Budget }
 import ./inbox { MessageKey }
@@ -104,7 +105,8 @@ fn list_partial(after: MessageKey?) -> Text {
 
 fn list_complete(after: Size) -> Text {
   listing(Station.complete_messages(after, page_size).map(message => {
-    "{message.number} {message.key.site} {message.key.id} size={message.size}\n"
+    at = time.Timestamp.of(message.at.round_down(1s))
+    "{message.number} {message.key.site} {message.key.id} size={message.size} at={at}\n"
   }))
 }
 

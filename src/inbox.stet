@@ -17,7 +17,8 @@ pub data Label { size: MessageSize, checksum: u32 }
 pub data Partial { label: Label, bytes: List<u8> = [], fragment_count: Size = 0 }
   where fragment_count <= bytes.size < label.size
 
-pub data Complete { label: Label, bytes: List<u8> } where bytes.size == label.size
+// `at` is when its last fragment arrived.
+pub data Complete { label: Label, bytes: List<u8>, at: Moment } where bytes.size == label.size
 
 pub type Inbox {
   pub readonly partial: Map<MessageKey, Partial> = Map(),
@@ -78,7 +79,14 @@ pub spec fn Inbox.received(self, key: MessageKey) -> [u8] {
   if @partial.get(key) is some(message) { message.bytes } else { [] }
 }
 
-pub fn Inbox.add(edit self, key: MessageKey, label: Label, number: Int, payload: [u8]) -> Arrival {
+pub fn Inbox.add(
+  edit self,
+  key: MessageKey,
+  label: Label,
+  number: Int,
+  payload: [u8],
+  at: Moment,
+) -> Arrival {
   // Fragments are accepted once each and in order, and are joined with nothing added or lost.
   claim (result is not :unexpected)
     == (not (old @complete).has(key)
@@ -99,6 +107,7 @@ pub fn Inbox.add(edit self, key: MessageKey, label: Label, number: Int, payload:
     @complete[key].bytes == (old self).received(key) + payload
       and @complete[key].label == label
       and @complete[key].bytes.size == label.size
+      and @complete[key].at == at
   }
 
   // The checksum alone decides whether a whole message is kept.
@@ -138,7 +147,7 @@ pub fn Inbox.add(edit self, key: MessageKey, label: Label, number: Int, payload:
   }
 
   if crc.crc32(0, bytes) != label.checksum { return :corrupt }
-  @complete[key] = Complete { label, bytes }
+  @complete[key] = Complete { label, bytes, at }
   :completed
 }
 
@@ -158,7 +167,7 @@ pub fn survives_the_trip(key: MessageKey, original: [u8], budgets: [fragments.Bu
     :unfinished(progress) = inbox.status(key, label) else return false
     [fragment] = fragments.plan([progress], budget) else return false
     payload = original[fragment.offset..fragment.offset + fragment.length]
-    match inbox.add(key, label, fragment.number, payload) {
+    match inbox.add(key, label, fragment.number, payload, Moment.epoch()) {
       :stored => {}
       :completed => return inbox.complete[key].bytes == original
       :corrupt | :unexpected => return false

@@ -2,8 +2,9 @@
 import crc
 import runtime
 import tasks
+import time
 import server/scenarios {
-  checkpoint, close, connect_to, consistently, send_sigterm, wait, write_bytes,
+  checkpoint, close, connect_to, consistently, move_clock, send_sigterm, wait, write_bytes,
 }
 import ./model { Model, Ridge, reading }
 
@@ -39,6 +40,29 @@ fn queue_site(site: Str, message: Str, position: Int) {
 // Written from README.md, and not with `Fragment.header`.
 fn fragment(id: u32, number: u16, payload: [u8]) -> List<u8> {
   concat([id.be_bytes(), number.be_bytes(), u16(payload.size).be_bytes(), payload])
+}
+
+// Leaves out the time that each message in a listing has to end with.
+fn untimed(reply: Str) -> Text {
+  reply.split('\n')
+    .map(line => {
+      if not line.contains(" size=") { return copy line }
+      (rest, at) = line.cut_text(" at=")
+      expect at is some(text) and text.starts_with("2027-03-01T") and text.size == 20
+      copy rest
+    })
+    .join("\n")
+}
+
+fn set_clock(to: Str) {
+  moment = time.parse(to) else panic("a bad time")
+  move_clock(moment - Moment.from_ms(checkpoint().at))
+}
+
+// Sets the clock to the start of a second, and returns that as `MESSAGES` would show it.
+fn start_a_second() -> Text {
+  move_clock(Duration.from_ms(1000 - checkpoint().at % 1000))
+  "{Moment.from_ms(checkpoint().at)}".first_bytes(19) + "Z"
 }
 
 // ## Windows
@@ -404,7 +428,7 @@ test "a message is listed as partial until it's complete, and only then can be r
     expect send("saddle", "QUEUE\n") == "QUEUED 1\nWINDOW 3 64 1\nSEND 1 2 4 2\n"
     expect send("saddle", fragment(1, 2, "\nc")) == "COMPLETE 1\n"
     expect operate("PARTIAL") == "OK 1\nridge 1 size=9 received=2 fragments=1\n"
-    expect operate("MESSAGES") == "OK 1\n1 saddle 1 size=6\n"
+    expect untimed(operate("MESSAGES")) == "OK 1\n1 saddle 1 size=6\n"
     expect operate("READ saddle 1") == "OK 6\na\r\nb\nc\n"
   })
 }
@@ -416,8 +440,8 @@ test "an operator can ask for just the messages completed since the last one see
       expect send(site, fragment(1, 1, "ok")) == "COMPLETE 1\n"
     }
 
-    expect operate("MESSAGES 0") == "OK 2\n1 saddle 1 size=2\n2 ridge 1 size=2\n"
-    expect operate("MESSAGES 1") == "OK 1\n2 ridge 1 size=2\n"
+    expect untimed(operate("MESSAGES 0")) == "OK 2\n1 saddle 1 size=2\n2 ridge 1 size=2\n"
+    expect untimed(operate("MESSAGES 1")) == "OK 1\n2 ridge 1 size=2\n"
     expect operate("MESSAGES 2\nMESSAGES {1 << 56}") == "OK 0\nOK 0\n"
   })
 }
@@ -428,14 +452,35 @@ test "a message is numbered when it's completed, and keeps that number" with sce
     expect send("ridge", fragment(1, 1, "dept")) == "STORED 1 1\n"
     give_window("saddle", "ok", 64)
     expect send("saddle", fragment(1, 1, "ok")) == "COMPLETE 1\n"
-    expect operate("MESSAGES") == "OK 1\n1 saddle 1 size=2\n"
+    expect untimed(operate("MESSAGES")) == "OK 1\n1 saddle 1 size=2\n"
 
     // This one was begun earlier, and its site's name comes first.
     expect operate("TRAIL 64 1500") == "OK 3\n"
     expect send("ridge", "QUEUE\n") == "QUEUED 1\nWINDOW 3 64 1\nSEND 1 2 4 5\n"
     expect send("ridge", fragment(1, 2, "h=142")) == "COMPLETE 1\n"
     close("saddle")
-    expect operate("MESSAGES") == "OK 2\n1 saddle 1 size=2\n2 ridge 1 size=9\n"
+    expect untimed(operate("MESSAGES")) == "OK 2\n1 saddle 1 size=2\n2 ridge 1 size=9\n"
+  })
+}
+
+test "a message has the time of its last fragment, and a clock that's set back reorders nothing"
+    with scenarios {
+  with_server(() => {
+    give_window("ridge", "depth=142", 14)
+    expect send("ridge", fragment(1, 1, "depth=") + "QUEUE\n") == "STORED 1 1\nQUEUED 1\n"
+    expect operate("TRAIL 64 1500") == "OK 2\n"
+    set_clock("2027-01-07T13:05:09.900Z")
+    expect send("ridge", fragment(1, 2, "142")).ends_with("COMPLETE 1\n")
+
+    give_window("peak", "ok", 64)
+    set_clock("2026-12-31T23:59:59Z")
+    expect send("peak", fragment(1, 1, "ok")) == "COMPLETE 1\n"
+    expect operate("MESSAGES") == """
+      OK 2
+      1 ridge 1 size=9 at=2027-01-07T13:05:09Z
+      2 peak 1 size=2 at=2026-12-31T23:59:59Z
+
+      """
   })
 }
 
@@ -515,7 +560,7 @@ test "a redial in mid-window carries on after the last whole fragment, in a new 
     expect operate("TRAIL 64 2000") == "OK 3\n"
     expect send("redial", fragment(1, 2, "142")) == "WINDOW 3 64 1\nSEND 1 2 6 3\nCOMPLETE 1\n"
     expect operate("WINDOWS").contains("\n2 ridge budget=64 used=0\n")
-    expect operate("MESSAGES\nREAD ridge 1") == "OK 1\n1 ridge 1 size=9\nOK 9\ndepth=142\n"
+    expect untimed(operate("MESSAGES\nREAD ridge 1")) == "OK 1\n1 ridge 1 size=9\nOK 9\ndepth=142\n"
   })
 }
 
@@ -523,9 +568,9 @@ test "a redial is told HAVE for a message whose COMPLETE was never read" with sc
   with_server(() => {
     give_window("ridge", "depth=142", 64)
     expect write_bytes("ridge", fragment(1, 1, "depth=142"), 0s).bytes().is_empty()
-    expect operate("MESSAGES") == "OK 1\n1 ridge 1 size=9\n"
+    expect untimed(operate("MESSAGES")) == "OK 1\n1 ridge 1 size=9\n"
     expect send("redial", "SITE ridge\n{reading_offer}") == "OK\nHAVE\n"
-    expect operate("MESSAGES") == "OK 1\n1 ridge 1 size=9\n"
+    expect untimed(operate("MESSAGES")) == "OK 1\n1 ridge 1 size=9\n"
     expect_replaced("ridge", "COMPLETE 1\n")
   })
 }
@@ -564,7 +609,7 @@ test "a fragment that races with a redial is stored once or not at all" with sce
         == "WINDOW 2 64 1\nSEND 1 1 0 9\nCOMPLETE 1\n"
     }
 
-    expect operate("MESSAGES\nREAD ridge 1") == "OK 1\n1 ridge 1 size=9\nOK 9\ndepth=142\n"
+    expect untimed(operate("MESSAGES\nREAD ridge 1")) == "OK 1\n1 ridge 1 size=9\nOK 9\ndepth=142\n"
     expect since.log_lines().count(line => line.contains("message reassembled")) == 1
   })
 }
@@ -646,7 +691,7 @@ test "once memory is short, a fragment gets ERR full and nothing that had arrive
     expect reply.is_closed()
     expect operate("WINDOWS").ends_with("3 ridge budget=64 used=0\n")
     expect operate("PARTIAL") == "OK 1\nridge 1 size=9 received=4 fragments=1\n"
-    expect operate("MESSAGES\nREAD saddle 1") == "OK 1\n1 saddle 1 size=2\nOK 2\nok\n"
+    expect untimed(operate("MESSAGES\nREAD saddle 1")) == "OK 1\n1 saddle 1 size=2\nOK 2\nok\n"
     expect send("redial", "SITE ridge\n") == "ERR full\n"
 
     runtime.simulate_memory_shortage(false)
@@ -813,7 +858,7 @@ fn act(edit master: Model, action: Action) -> (Ridge, List<u8>)? {
     :transmit(ridge) | :garble(ridge) => {
       wanted = copy try master.links[Int(ridge)].wanted.first()
       bytes = if action is :garble(_) { "?".repeat(wanted.bytes.size) } else { wanted.bytes }
-      master.transmit(ridge, bytes)
+      master.transmit(ridge, bytes, start_a_second())
       return (ridge, fragment(u32(wanted.id), u16(wanted.number), bytes))
     }
     :trail(budget) =>

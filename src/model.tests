@@ -27,7 +27,7 @@ pub type Model {
   messages: List<List<Message>> = List.filled(3, List.filled(2, Message {})),  // by ridge and id
   redial_counts: List<Int> = List.filled(3, 0),                                // by ridge
   trails: List<Trail> = [],
-  completed: List<(Ridge, Int)> = [],
+  completed: List<(Ridge, Int, Text)> = [],
 }
 
 pub fn new() -> Model { Model {} }
@@ -111,8 +111,8 @@ fn Model.ask_for_fragments(edit self, ridge: Ridge, window: Int, budget: Int) {
   @links[Int(ridge)].wanted = wanted
 }
 
-// The site sends `bytes` as the next fragment that it was asked for.
-pub fn Model.transmit(edit self, ridge: Ridge, bytes: Str) {
+// The site sends `bytes` as the next fragment that it was asked for, when the clock shows `time`.
+pub fn Model.transmit(edit self, ridge: Ridge, bytes: Str, time: Str) {
   Wanted { window, id, number, .. } = @links[Int(ridge)].wanted.remove(0)
   if not @trails[window - 1].is_open { return @tell(ridge, "LATE {id} {number}") }
 
@@ -123,7 +123,12 @@ pub fn Model.transmit(edit self, ridge: Ridge, bytes: Str) {
   if got.size < reading(ridge, id).size { return @tell(ridge, "STORED {id} {number}") }
 
   @links[Int(ridge)].pending.retain(other => other != id)
-  if is_complete { @completed.push((ridge, id)) } else { @messages[Int(ridge)][id] = Message {} }
+  if is_complete {
+    @completed.push((ridge, id, time))
+  } else {
+    @messages[Int(ridge)][id] = Message {}
+  }
+
   @tell(ridge, if is_complete { "COMPLETE {id}" } else { "CORRUPT {id}" })
 }
 
@@ -146,8 +151,8 @@ pub fn Model.views(self) -> List<(Text, Text)> {
     windows.push("{at + 1} {ridge.name} budget={trail.budget} used={trail.used}")
   }
 
-  for at, (ridge, id) in @completed {
-    complete.push("{at + 1} {ridge.name} {id} size={reading(ridge, id).size}")
+  for at, (ridge, id, time) in @completed {
+    complete.push("{at + 1} {ridge.name} {id} size={reading(ridge, id).size} at={time}")
   }
 
   var views = List<(Text, Text)>()

@@ -248,11 +248,13 @@ pub fn State.receive(
   // The inbox gets that fragment, once, and its answer is passed on.
   claim Inbox.add.calls.size <= 1
   claim if result is some(arrival) {
-    last Inbox.add(_, added_key, added_label, added_number, added) returned answer
+    last Inbox.add(_, added_key, added_label, added_number, added, at) returned answer
       and (added_key.site, added_key.id) == (session.site, id)
       and (added_label, added_number) == (label, number)
       and added == payload
       and answer == arrival
+      and last Clock.now returned now
+      and at == now
   }
 
   // A message is reported complete just when it enters the station's list of complete messages.
@@ -263,7 +265,7 @@ pub fn State.receive(
   }
 
   if not @schedule.carry(window, session, payload.size, Clock.monotonic()) { return none }
-  @inbox.add(MessageKey { site: session.site, id }, label, number, payload)
+  @inbox.add(MessageKey { site: session.site, id }, label, number, payload, Clock.now())
 }
 
 // ## What operators see
@@ -308,7 +310,7 @@ pub fn State.partial_messages(self, after: MessageKey?, limit: Size) -> List<Sum
 fn has_greater_key(a: Summary, b: Summary) -> Bool { a.key > b.key }
 
 // `number` counts from 1, in the order that messages were completed.
-pub data Listed { number: Int, key: MessageKey, size: Size }
+pub data Listed { number: Int, key: MessageKey, size: Size, at: Moment }
 
 // Returns up to `limit` of the messages whose numbers are above `after`.
 pub fn State.complete_messages(self, after: Size, limit: Size) -> List<Listed> {
@@ -319,12 +321,14 @@ pub fn State.complete_messages(self, after: Size, limit: Size) -> List<Listed> {
     listed.number == after + i + 1
       and listed.key == entry.key
       and listed.size == entry.value.bytes.size
+      and listed.at == entry.value.at
   }
 
   var page = List<Listed>()
-  for at in after..min(after + limit, @inbox.complete.size) {
-    size = @inbox.complete.value_at(at).bytes.size
-    page.push(Listed { number: at + 1, key: @inbox.complete.key_at(at), size })
+  for i in after..min(after + limit, @inbox.complete.size) {
+    message = @inbox.complete.value_at(i)
+    key = @inbox.complete.key_at(i)
+    page.push(Listed { number: i + 1, key, size: message.bytes.size, at: message.at })
   }
 
   page

@@ -7,7 +7,13 @@ test "the pages of partial messages have each one once, by site and then by id" 
 ) {
   var state = new()
   for (ridge, id) in keys {
-    _ = state.inbox.add(MessageKey { site: ridge.name, id }, Label { size: 2, checksum: 0 }, 1, "x")
+    _ = state.inbox.add(
+      MessageKey { site: ridge.name, id },
+      Label { size: 2, checksum: 0 },
+      1,
+      "x",
+      Moment.epoch(),
+    )
   }
 
   var unlisted = Set.of(keys).keys().map(((ridge, id)) => (ridge.name, id)).sorted()

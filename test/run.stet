@@ -7,6 +7,7 @@ import net
 import random
 import settings
 import tasks
+import time
 import server/listener { Connection }
 
 const largest_message = 65_535
@@ -191,7 +192,11 @@ fn queue_many_sites(port: net.Port, edit operator: Client) {
   ensure("{operator.list("QUEUE").size} queued", "0 queued")
   ensure("{operator.list("PARTIAL").size} partial", "250 partial")
   ensure("{operator.list("MESSAGES").size} on a page", "1000 on a page")
-  ensure(operator.list("MESSAGES 1000").join(","), "1001 faint 0 size=65535")
+  [last] = operator.list("MESSAGES 1000") else panic("the second page is wrong")
+  (message, at) = last.cut_text(" at=")
+  ensure(message, "1001 faint 0 size=65535")
+  arrived_at = time.parse(at else "") else panic("that's not a time")
+  if not arrived_at.is_within_last(10m, Clock.now()) { panic("the time is wrong") }
 }
 
 // TCP holds a close back behind what the master hasn't read, which a simulated network doesn't.
