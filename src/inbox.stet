@@ -20,6 +20,9 @@ pub data Partial { label: Label, bytes: List<u8> = [], fragment_count: Size = 0 
 // `at` is when its last fragment arrived.
 pub data Complete { label: Label, bytes: List<u8>, at: Moment } where bytes.size == label.size
 
+// A fragment, and when it arrived.
+pub data Delivery { key: MessageKey, label: Label, number: Int, payload: List<u8>, at: Moment }
+
 pub type Inbox {
   pub readonly partial: Map<MessageKey, Partial> = Map(),
   pub readonly complete: Map<MessageKey, Complete> = Map(),  // in the order they were completed
@@ -79,6 +82,18 @@ pub spec fn Inbox.received(self, key: MessageKey) -> [u8] {
   if @partial.get(key) is some(message) { message.bytes } else { [] }
 }
 
+// Whether `add` would accept this as its message's next fragment.
+pub fn Inbox.expects(self, key: MessageKey, label: Label, number: Int, length: Int) -> Bool {
+  @status(key, label) is :unfinished(progress)
+    and number == progress.fragment_count + 1
+    and 0 < length <= label.size - progress.received
+}
+
+// What became of a message's latest fragment.
+pub fn Inbox.outcome(self, key: MessageKey) -> Arrival {
+  if @complete.has(key) { :completed } else if @partial.has(key) { :stored } else { :corrupt }
+}
+
 pub fn Inbox.add(
   edit self,
   key: MessageKey,
@@ -100,6 +115,7 @@ pub fn Inbox.add(
   }
 
   claim if result is :unexpected { identical(self, old self) }
+  claim if result is not :unexpected { @outcome(key) == result }
 
   // A message is reported complete just when it's first whole.
   claim (result is :completed) == (@complete.has(key) and not (old @complete).has(key))
@@ -131,9 +147,7 @@ pub fn Inbox.add(
         and @complete.get(other) == (old @complete).get(other))
   }
 
-  :unfinished(progress) = @status(key, label) else return :unexpected
-  if number != progress.fragment_count + 1 { return :unexpected }
-  if payload.is_empty() or payload.size > label.size - progress.received { return :unexpected }
+  if not @expects(key, label, number, payload.size) { return :unexpected }
 
   var bytes = match take @partial.swap_remove(key) {
     some(message) => take message.bytes

@@ -1,12 +1,15 @@
-// relay --listen HOST:PORT --control HOST:PORT
+// relay --listen HOST:PORT --control HOST:PORT --data DIR
 //
 // The master station of a meteor-burst network. README.md describes its protocol.
 
 import cli
+import cores
 import net
 import tasks
+import server/config
 import server/listener
 import ./control
+import ./journal
 import ./site
 import ./station { Station }
 
@@ -14,10 +17,13 @@ import ./station { Station }
 claim never uses Station.take_window except [site.Site.take_turn]
 claim never uses Station.receive except [site.Site.take_turn]
 
-data Options is cli.Cli {
+data Options {
   listen: net.Address,   // where sites connect
   control: net.Address,  // where operators and the trail detector connect
+  data: cli.File,        // the folder where messages are saved
 }
+
+Options is cli.Cli { data as "--data" }
 
 const listener_options: listener.Options = listener.Options {
   read_timeout: 60s,
@@ -29,7 +35,11 @@ const listener_options: listener.Options = listener.Options {
 // The exit code is 2 for a bad option, and 1 for any other failure.
 fn main() {
   options = cli.read<Options>("relay")
-  with Station = station.new() { serve(options) }
+  with Station = station.new() {
+    cores.each(2, _ => {
+      config.run_core_role(true, () => journal.run(options.data.path()), () => serve(options))
+    })
+  }
 }
 
 fn serve(options: Options) {

@@ -530,8 +530,9 @@ test "a fragment that races with a redial is stored once or not at all" with sce
       ("redial", concat(["SITE ridge\n", reading_offer, "QUEUE\n"])),
     ])
 
-    if replies[0] == "COMPLETE 1\nERR replaced\n" {
-      expect replies[1] == "OK\nHAVE\nERR empty\n"
+    // The old connection isn't answered if it's replaced while its fragment is being saved.
+    if replies[1] == "OK\nHAVE\nERR empty\n" {
+      expect replies[0].trim_prefix("COMPLETE 1\n") == "ERR replaced\n"
     } else {
       expect replies == ["ERR replaced\n", "OK\nOK 0\nQUEUED 1\n"]
       expect operate("TRAIL 64 2000") == "OK 2\n"

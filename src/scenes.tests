@@ -7,7 +7,7 @@ import ./main
 pub fn with_server(scenario: fn()) {
   scenarios.run(
     main.main,
-    settings: ["--listen", "127.0.0.1:8090", "--control", "127.0.0.1:9000"],
+    settings: ["--listen", "127.0.0.1:8090", "--control", "127.0.0.1:9000", "--data", "data"],
     () => {
       connect_to("operator", 9000)
       scenario()

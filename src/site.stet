@@ -24,6 +24,9 @@ const name_bytes = ascii_set_where(c => c is 'a'..='z' | 'A'..='Z' | '0'..='9' |
 data Offer { id: MessageId, label: Label }
 type Command = offer(Offer) | queue
 
+// A fragment that has yet to be answered.
+data Receipt { id: MessageId, number: Int, is_late: Bool }
+
 // Anything from a queued site, or a header other than the one that was asked for.
 data UnaskedInput {}
 
@@ -108,7 +111,10 @@ fn Site.serve(edit self, edit connection: Connection) {
     check_connected(@session)
     command = parse_command(line) else return connection.send("ERR bad\n")
     match command {
-      :offer(offer) => connection.send(@offer(offer))
+      :offer(offer) => {
+        @wait_for_save(edit connection, offer.id)
+        connection.send(@offer(offer))
+      }
       :queue if @pending.is_empty() => connection.send("ERR empty\n")
       :queue => @take_turn(edit connection) catch UnaskedInput(_) {
         return connection.send("ERR bad\n")
@@ -124,11 +130,12 @@ fn check_memory(site: Str) {
   if not config.has_memory_for_growth(reserved) { fail listener.EndReason.full }
 }
 
-fn Site.key(self, offer: Offer) -> MessageKey { MessageKey { site: @session.site, id: offer.id } }
+fn Site.key(self, id: MessageId) -> MessageKey { MessageKey { site: @session.site, id } }
 
 // Returns the reply.
 fn Site.offer(edit self, offer: Offer) -> Text {
-  progress = match Station.status(@key(offer), offer.label) {
+  status = Station.status(@key(offer.id), offer.label) else panic("an offer waits for any save")
+  progress = match status {
     :complete => return "HAVE\n"
     :conflict => return "ERR conflict\n"
     :unfinished(progress) => progress
@@ -145,7 +152,7 @@ fn Site.offer(edit self, offer: Offer) -> Text {
 }
 
 fn Site.progress(self, offer: Offer) -> Progress {
-  :unfinished(progress) = Station.status(@key(offer), offer.label)
+  some(:unfinished(progress)) = Station.status(@key(offer.id), offer.label)
     else panic("only this connection changes its site's messages")
   progress
 }
@@ -180,7 +187,7 @@ fn Site.take_turn(edit self, edit connection: Connection) {
 
   // A fragment's reply goes out as it was made.
   claim before Connection.send(_, bytes) {
-    if Site.deliver called { last Site.deliver returned reply and bytes == reply }
+    if Site.deliver called { last Site.reply_to returned reply and bytes == reply }
   }
 
   unsent = @pending.map(offer => @progress(offer))
@@ -201,7 +208,9 @@ fn Site.take_turn(edit self, edit connection: Connection) {
     payload = connection.read_exact(fragment.length)
     check_connected(@session)
     check_memory(@session.site)
-    connection.send(@deliver(turn.window, fragment, payload))
+    receipt = @deliver(turn.window, fragment, payload)
+    @wait_for_save(edit connection, receipt.id)
+    connection.send(@reply_to(receipt))
   }
 }
 
@@ -222,41 +231,54 @@ fn send_request(edit connection: Connection, turn: Turn, plan: [Fragment]) {
   connection.send(request)
 }
 
-// Returns the reply.
-fn Site.deliver(edit self, window: Int, fragment: Fragment, payload: [u8]) -> Text {
-  // The reply says what became of the fragment, so a site hears COMPLETE only as its message is.
+// Hands a fragment to the station, which saves it unless it's late.
+fn Site.deliver(self, window: Int, fragment: Fragment, payload: [u8]) -> Receipt {
   claim Station.receive.calls.size <= 1
-  claim last Station.receive(_, _, id, _, number, _) returned outcome
+  claim last Station.receive(_, _, id, _, number, _) returned reception
     and (id, number) == (fragment.id, fragment.number)
-    and result == match outcome {
-      none => "LATE {fragment.id} {fragment.number}\n"
-      some(:stored) => "STORED {fragment.id} {fragment.number}\n"
-      some(:completed) => "COMPLETE {fragment.id}\n"
-      some(:corrupt | :unexpected) => "CORRUPT {fragment.id}\n"
-    }
+    and (result.id, result.number) == (id, number)
+    and result.is_late == (reception is :late)
 
-  at = @pending.find_where(offer => offer.id == fragment.id)
+  offer = @pending.first_where(offer => offer.id == fragment.id)
     else panic("a plan has only pending messages")
-  offer = @pending[at]
-  arrival = Station.receive(window, @session, offer.id, offer.label, fragment.number, payload)
-    else return "LATE {offer.id} {fragment.number}\n"
+  reception = Station.receive(window, @session, offer.id, offer.label, fragment.number, payload)
+  if reception is :unexpected { panic("a plan carries on from where each message left off") }
+  Receipt { id: offer.id, number: fragment.number, is_late: reception is :late }
+}
 
-  fields: List<(LogLine, LogLine)> = [("site", "{@session.site}"), ("id", "{offer.id}")]
-  match arrival {
-    :stored => "STORED {offer.id} {fragment.number}\n"
-    :completed => {
-      _ = @pending.remove(at)
-      numbers: List<(LogLine, Int)> = [("bytes", offer.label.size), ("fragments", fragment.number)]
-      logging.log(:info, "message reassembled", fields, numbers)
-      "COMPLETE {offer.id}\n"
-    }
-    :corrupt => {
-      _ = @pending.remove(at)
-      logging.warn("message discarded for a wrong checksum", fields)
-      "CORRUPT {offer.id}\n"
-    }
-    :unexpected => panic("a plan carries on from where each message left off")
+// Returns the reply to a fragment that's no longer being saved.
+fn Site.reply_to(edit self, receipt: Receipt) -> Text {
+  // The reply says what became of the fragment, so a site hears COMPLETE only as its message is.
+  claim if receipt.is_late {
+    result == "LATE {receipt.id} {receipt.number}\n"
+  } else {
+    last Station.outcome(key) returned some(outcome)
+      and (key.site, key.id) == (@session.site, receipt.id)
+      and result == match outcome {
+        :stored => "STORED {receipt.id} {receipt.number}\n"
+        :completed => "COMPLETE {receipt.id}\n"
+        :corrupt | :unexpected => "CORRUPT {receipt.id}\n"
+      }
   }
+
+  if receipt.is_late { return "LATE {receipt.id} {receipt.number}\n" }
+  outcome = Station.outcome(@key(receipt.id)) else panic("a reply waits for its fragment's save")
+  if outcome is :stored { return "STORED {receipt.id} {receipt.number}\n" }
+
+  at = @pending.find_where(offer => offer.id == receipt.id)
+    else panic("a plan has only pending messages")
+  _ = @pending.remove(at)
+  if outcome is :completed { "COMPLETE {receipt.id}\n" } else { "CORRUPT {receipt.id}\n" }
+}
+
+// Waits until no fragment of the message is being saved.
+fn Site.wait_for_save(self, edit connection: Connection, id: MessageId) {
+  key = @key(id)
+  if not Station.is_saving(key) { return }
+  connection.flush()  // Earlier replies needn't wait for the disk.
+  _ = station.save_signal(key.site).wait_until(() => not Station.is_saving(key))
+  check_connected(@session)
+  if Station.is_saving(key) { fail listener.EndReason.draining }
 }
 
 fn wait_for_window(edit connection: Connection, session: Session, unsent: [Progress]) -> Turn {

@@ -32,13 +32,23 @@ fn run_master(budgets: [Budget]) {
     _ => {},
     connection => handle_connection(edit connection),
     (_, _) => {},
-    background: () => {
-      for budget in budgets {
-        if tasks.sleep(100ms) is not :woke { return }
-        _ = Station.announce(budget, 150ms)
-      }
-    },
+    background: () => _ = tasks.all(() => announce_each(budgets), pretend_to_save),
   )
+}
+
+fn announce_each(budgets: [Budget]) {
+  for budget in budgets {
+    if tasks.sleep(100ms) is not :woke { return }
+    _ = Station.announce(budget, 150ms)
+  }
+}
+
+// Stands in for the journal, on a disk that takes 2 ms to save.
+fn pretend_to_save() {
+  while station.arrival_signal.wait_until(() => Station.has_unsaved()) {
+    if tasks.sleep(2ms) is not :woke { return }
+    while Station.confirm_next(Int.max_value()) is not none {}
+  }
 }
 
 // A site that follows README.md. A message's id is its index.

@@ -4,10 +4,10 @@ must only panic explicitly
 import tasks
 import server/waiters { Waiters }
 import ./fragments { Budget, MessageId }
-import ./inbox { Inbox, Label, MessageKey }
+import ./inbox { Delivery, Inbox, Label, MessageKey }
 import ./schedule { Place, Schedule, Session, Window }
 
-pub shared port Station = State {
+pub locked port Station = State {
   connect,
   disconnect,
   is_connected,
@@ -18,6 +18,12 @@ pub shared port Station = State {
   take_window,
   status,
   receive,
+  outcome,
+  is_saving,
+  has_unsaved,
+  unsaved,
+  confirm_next,
+  restore,
   queue,
   usage,
   partial_messages,
@@ -27,9 +33,15 @@ pub shared port Station = State {
 
 // Operators have to see the queue's order, which Waiters doesn't show. So the order is the
 // schedule's, and each session waits under its own key, which has an item when it has its turn.
+//
+// The inbox has only what's been saved, so anyone may be told what's in it. A fragment waits in the
+// backlog until then.
 pub type State {
   pub readonly schedule: Schedule = schedule.new(),
   pub readonly inbox: Inbox = inbox.new(),
+  backlog: Deque<Delivery> = Deque(),  // oldest first
+  saving: Set<MessageKey> = Set(),     // the messages that have a fragment there
+  saved_count: Size = 0,               // how many deliveries have left it
   waiting: Waiters = Waiters.new(),
 }
   // The schedule's rules hold across the station's methods too, so none of them can swap it.
@@ -47,9 +59,9 @@ pub type State {
 
   claim every method { @schedule.session_count >= old @schedule.session_count }
 
-  // So do the inbox's, and only a fragment changes it.
+  // So do the inbox's, and only a fragment that's been saved changes it.
   claim every method { @inbox.keeps_complete_of(old @inbox) }
-  claim every method except [receive] { identical(@inbox, old @inbox) }
+  claim every method except [confirm_next, restore] { identical(@inbox, old @inbox) }
 
 pub fn new() -> State { State {} }
 
@@ -209,12 +221,16 @@ fn State.wake_front(edit self, now: MonotonicTime) {
 
 // ## Messages
 
-pub fn State.status(self, key: MessageKey, label: Label) -> inbox.Status {
-  @inbox.status(key, label)
+// Returns none while one of the message's fragments is being saved.
+pub fn State.status(self, key: MessageKey, label: Label) -> inbox.Status? {
+  if @is_saving(key) { none } else { @inbox.status(key, label) }
 }
 
-// Returns none if the window couldn't carry the fragment, since it had faded or its session was
-// over.
+// - `accepted`: it counts, and is waiting to be saved.
+// - `late`: the window couldn't carry it, since it had faded or its session was over.
+// - `unexpected`: it isn't the message's next fragment.
+pub type Reception = accepted | late | unexpected
+
 pub fn State.receive(
   edit self,
   window: Int,
@@ -223,11 +239,11 @@ pub fn State.receive(
   label: Label,
   number: Int,
   payload: [u8],
-) -> inbox.Arrival? {
-  // A fragment reaches the inbox only through its own session's window, and within the budget. A
-  // session that has been replaced stores nothing.
-  claim if result is none { identical(@inbox, old @inbox) }
-  claim if result is not none {
+) -> Reception {
+  // A fragment is accepted only through its own session's window, and within the budget. A session
+  // that has been replaced stores nothing.
+  claim if result is not :accepted { @backlog == old @backlog }
+  claim if result is not :late {
     (old @schedule).is_connected(session)
       and (old @schedule).windows.get(window) is some(before)
       and before.holder == session
@@ -235,37 +251,84 @@ pub fn State.receive(
       and @schedule.windows[window].used <= before.budget
   }
 
-  // No other window pays for it, and a fragment that's refused costs nothing.
+  // No other window pays for it, and a fragment that's late costs nothing.
   claim every other: Int {
-    (result is not none and other == window)
+    (result is not :late and other == window)
       or @schedule.windows.get(other) == (old @schedule).windows.get(other)
   }
 
-  // It's refused only if that window can't carry it now.
+  // It's late only if that window can't carry it now, however much is waiting to be saved.
   claim last Clock.monotonic returned now
-    and (result is not none) == (old @schedule).can_carry(window, session, payload.size, now)
+    and (result is not :late) == (old @schedule).can_carry(window, session, payload.size, now)
 
-  // The inbox gets that fragment, once, and its answer is passed on.
-  claim Inbox.add.calls.size <= 1
-  claim if result is some(arrival) {
-    last Inbox.add(_, added_key, added_label, added_number, added, at) returned answer
-      and (added_key.site, added_key.id) == (session.site, id)
-      and (added_label, added_number) == (label, number)
-      and added == payload
-      and answer == arrival
-      and last Clock.now returned now
-      and at == now
-  }
-
-  // A message is reported complete just when it enters the station's list of complete messages.
-  claim {
+  // Otherwise it's accepted just if it's the next of its message.
+  claim if result is not :late {
     key = MessageKey { site: session.site, id }
-    (result is some(:completed))
-      == (@inbox.complete.has(key) and not (old @inbox).complete.has(key))
+    (result is :accepted)
+      == (not (old self).is_saving(key) and @inbox.expects(key, label, number, payload.size))
   }
 
-  if not @schedule.carry(window, session, payload.size, Clock.monotonic()) { return none }
-  @inbox.add(MessageKey { site: session.site, id }, label, number, payload, Clock.now())
+  // It joins the back of the backlog, once, with the time.
+  claim if result is :accepted {
+    last Clock.now returned now
+      and @backlog.size == old @backlog.size + 1
+      and (every i in 0..old @backlog.size { @backlog[i] == (old @backlog)[i] })
+      and @backlog.last() is some(added)
+      and (added.key.site, added.key.id) == (session.site, id)
+      and (added.label, added.number, added.at) == (label, number, now)
+      and added.payload == payload
+  }
+
+  if not @schedule.carry(window, session, payload.size, Clock.monotonic()) { return :late }
+  key = MessageKey { site: session.site, id }
+  if @is_saving(key) or not @inbox.expects(key, label, number, payload.size) { return :unexpected }
+  @saving.add(key)
+  @backlog.push_back(Delivery { key, label, number, payload, at: Clock.now() })
+  arrival_signal.wake_all()
+  :accepted
+}
+
+// What became of the message's latest fragment, or none while that's being saved.
+pub fn State.outcome(self, key: MessageKey) -> inbox.Arrival? {
+  if @is_saving(key) { none } else { @inbox.outcome(key) }
+}
+
+// ## Saving
+
+// Is woken when there's a fragment to save.
+pub const arrival_signal = tasks.Notify.new()
+
+const saves = tasks.Notify.new()
+
+// Is woken when one of the site's fragments has been saved.
+pub fn save_signal(site: Str) -> tasks.Notify { saves.derive_from_text(site) }
+
+pub fn State.is_saving(self, key: MessageKey) -> Bool { @saving.has(key) }
+
+pub fn State.has_unsaved(self) -> Bool { not @backlog.is_empty() }
+
+// Deliveries are numbered from 1 in each run. Returns none unless that one is in the backlog.
+pub fn State.unsaved(self, number: Int) -> Delivery? {
+  if number <= @saved_count { none } else { @backlog.get(number - @saved_count - 1) }
+}
+
+pub data Saved { key: MessageKey, size: Size, fragment_count: Int, arrival: inbox.Arrival }
+
+// Moves the oldest delivery to the inbox, if it's among the first `durable_count` of this run.
+pub fn State.confirm_next(edit self, durable_count: Int) -> Saved? {
+  if @saved_count >= durable_count { return none }
+  Delivery { key, label, number, payload, at } = try @backlog.pop_front()
+  @saving.swap_remove(key)
+  @saved_count += 1
+  arrival = @inbox.add(key, label, number, payload, at)
+  save_signal(key.site).wake_all()
+  Saved { key, size: label.size, fragment_count: number, arrival }
+}
+
+// Adds a delivery that an earlier run saved. Returns false if it doesn't follow on from the others.
+pub fn State.restore(edit self, delivery: Delivery) -> Bool {
+  Delivery { key, label, number, payload, at } = delivery
+  @backlog.is_empty() and @inbox.add(key, label, number, payload, at) is not :unexpected
 }
 
 // ## What operators see

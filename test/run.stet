@@ -3,6 +3,7 @@
 // PROGRAM is its path, and PORT and the next port are free.
 import crc
 import exec
+import io
 import net
 import random
 import settings
@@ -51,7 +52,14 @@ fn main() {
 
 fn with_server<E>(port: net.Port, memory_limit: Setting, work: fn(edit Client) fails E) {
   program = Env.get("PROGRAM") else panic("PROGRAM isn't set")
-  arguments: List<Text> = ["--listen", "127.0.0.1:{port}", "--control", "127.0.0.1:{port + 1}"]
+  arguments: List<Text> = [
+    "--listen",
+    "127.0.0.1:{port}",
+    "--control",
+    "127.0.0.1:{port + 1}",
+    "--data",
+    "data",
+  ]
   start = exec.Start {
     output: :pipe,
     settings: [exec.EnvVar { name: "STET_MEMORY", value: memory_limit }],
@@ -68,6 +76,7 @@ fn with_server<E>(port: net.Port, memory_limit: Setting, work: fn(edit Client) f
   work(edit operator)
 
   if exec.stop(server, :term, 10s) is not :exited(0) { panic("the server didn't stop cleanly") }
+  io.remove_tree("data")
 }
 
 type Client { socket: net.Conn, connection: Connection }
@@ -109,7 +118,11 @@ fn sign_on(port: net.Port, name: Str, messages: [List<u8>]) -> Client {
 }
 
 fn Client.offer(edit self, id: Int, bytes: [u8], reply: Str = "OK 0") {
-  ensure(@ask("OFFER {id} {bytes.size} {Int(crc.crc32(0, bytes)).hex(8)}"), reply)
+  ensure(@ask_offer(id, bytes), reply)
+}
+
+fn Client.ask_offer(edit self, id: Int, bytes: [u8]) -> Text {
+  @ask("OFFER {id} {bytes.size} {Int(crc.crc32(0, bytes)).hex(8)}")
 }
 
 // Opens a window, which `site` has to get, and returns how many messages it completed.
@@ -284,6 +297,12 @@ fn replace_in_the_largest_window(port: net.Port, edit operator: Client) {
   }
 
   earlier.ensure_cut_off(since)
+
+  // The next fragments count too, if they were still being saved.
+  while completed < messages.size and site.ask_offer(completed, messages[completed]) == "HAVE" {
+    completed += 1
+  }
+
   for id, bytes in messages {
     site.offer(id, bytes, if id < completed { "HAVE" } else { "OK 0" })
   }
