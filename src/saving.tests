@@ -1,11 +1,13 @@
 // These tests run the real main through restarts, and on a disk that's slow or failing.
+import tasks
 import server/scenarios {
-  checkpoint, close, connect_to, kill, power_loss, run_command, send_sigterm, start, wait,
+  checkpoint, close, connect_to, kill, power_loss, run_command, send_sigterm, set_disk_fault, start,
+  wait, write_bytes, write_bytes_until,
 }
 import ./main
 import ./scenes {
-  fragment, give_window, operate, queue_site, reading_offer, receive, send, start_a_second,
-  with_server,
+  expect_replaced, fragment, give_window, offer, operate, queue_site, reading_offer, receive, send,
+  start_a_second, untimed, with_server,
 }
 
 with scenarios
@@ -86,6 +88,117 @@ test "a message that was discarded stays discarded" {
     restart(stop)
     expect operate("PARTIAL\nMESSAGES") == "OK 0\nOK 0\n"
     expect send("ridge", "SITE ridge\n{reading_offer}") == "OK\nOK 0\n"
+  })
+}
+
+// ## A slow disk
+
+// Queues a site with a one-byte message for each id below `count`, and gives it a window for all.
+fn give_window_for(site: Str, count: Int, ms: Int) {
+  offers = List.filled_by(count, id => offer(id, "x")).join("")
+  expect send(site, "SITE {site}\n{offers}QUEUE\n").ends_with("QUEUED 1\n")
+  expect operate("TRAIL 64 {ms}").starts_with("OK ")
+  expect receive(site).starts_with("WINDOW ")
+}
+
+// Sends the bytes, and returns all that arrives in the time.
+fn send_and_listen(connection: Str, bytes: [u8], time: Duration) -> Text {
+  write_bytes_until(connection, bytes, time, _ => false).bytes().utf8_lossy()
+}
+
+test "a thousand fragments that are sent at once are all in time, and so is the next site's" {
+  with_server(() => {
+    set_disk_fault(:slow(200ms))
+    messages = List.filled_by(1000, id => id.zero_pad(100))
+    offers = List.filled_by(1000, id => offer(id, messages[id])).join("")
+    expect send("ridge", "SITE ridge\n{offers}QUEUE\n").ends_with("QUEUED 1\n")
+    queue_site("peak", "depth=142", 2)
+    expect operate("TRAIL 108000 1000") == "OK 1\n"
+    expect receive("ridge").starts_with("WINDOW 1 108000 1000\n")
+
+    burst = List.filled_by(1000, id => fragment(u32(id), 1, messages[id])).flatten()
+    replies = tasks.all(
+      () => send_and_listen("ridge", burst, 2s),
+      () => {
+        wait(50ms)
+        expect write_bytes("operator", "TRAIL 64 100\n", 0s).bytes().is_empty()
+        wait(30ms)
+        send_and_listen("peak", fragment(1, 1, "depth=142"), 2s)
+      },
+    )
+
+    expect replies.0 == List.filled_by(1000, id => "COMPLETE {id}\n").join("")
+    expect replies.1 == "WINDOW 2 64 1\nSEND 1 1 0 9\nCOMPLETE 1\n"
+  })
+}
+
+test "a fragment's time is when it arrives, and its reply waits for the earlier ones" {
+  with_server(() => {
+    give_window_for("ridge", 3, 1500)
+    set_disk_fault(:slow(3s))
+    time = start_a_second()
+    expect send("ridge", fragment(0, 1, "x")) == ""
+    expect send("ridge", fragment(1, 1, "x")) == ""
+    wait(1500ms)
+    expect send_and_listen("ridge", fragment(2, 1, "x") + offer(0, "x"), 7s)
+      == "COMPLETE 0\nCOMPLETE 1\nLATE 2 1\nHAVE\n"
+    expect operate("MESSAGES") == "OK 2\n1 ridge 0 size=1 at={time}\n2 ridge 1 size=1 at={time}\n"
+  })
+}
+
+test "a site may wait for each reply, even in the middle of its next fragment" {
+  early_size = each(0, 3, 8)
+  with_server(() => {
+    give_window_for("ridge", 2, 5000)
+    set_disk_fault(:slow(500ms))
+    second = fragment(1, 1, "x")
+    expect send_and_listen("ridge", fragment(0, 1, "x") + second[..early_size], 1s)
+      == "COMPLETE 0\n"
+    expect send_and_listen("ridge", second[early_size..], 1s) == "COMPLETE 1\n"
+  })
+}
+
+test "a fragment is answered before the ERR bad for the next" {
+  with_server(() => {
+    give_window_for("ridge", 2, 5000)
+    set_disk_fault(:slow(500ms))
+    expect send_and_listen("ridge", fragment(0, 1, "x") + fragment(7, 1, "x"), 1s)
+      == "COMPLETE 0\nERR bad\n"
+  })
+}
+
+test "nobody hears of a fragment until it's saved, and only its own answers wait" {
+  (sent, budget, reply, view) = each(
+    ("depth=142", 64, "HAVE", "OK 0\nOK 1\n1 ridge 1 size=9\nOK 9\ndepth=142\n"),
+    ("depth=", 14, "OK 6", "OK 1\nridge 1 size=9 received=6 fragments=1\nOK 0\nERR missing\n"),
+    ("depth=143", 64, "OK 0", "OK 0\nOK 0\nERR missing\n"),
+  )
+  with_server(() => {
+    since = checkpoint()
+    give_window("ridge", "depth=142", budget)
+    set_disk_fault(:slow(3s))
+    expect send("ridge", fragment(1, 1, sent)) == ""
+    expect send("redial", "SITE ridge\n{offer(2, "x")}{reading_offer}") == "OK\nOK 0\n"
+    expect_replaced("ridge")
+    expect operate("PARTIAL\nMESSAGES\nREAD ridge 1") == "OK 0\nOK 0\nERR missing\n"
+    give_window("peak", "ok", 64)
+    expect not since.was_logged("reassembled") and not since.was_logged("discarded")
+
+    expect send_and_listen("redial", "", 3s) == "{reply}\n"
+    set_disk_fault(:ok)
+    restart(:power_cut)
+    expect operate("PARTIAL") + untimed(operate("MESSAGES")) + operate("READ ridge 1") == view
+  })
+}
+
+test "a shutdown answers a fragment that's being saved" {
+  with_server(() => {
+    give_window("ridge", "depth=142", 64)
+    set_disk_fault(:slow(1s))
+    expect send("ridge", fragment(1, 1, "depth=142")) == ""
+    since = checkpoint()
+    send_sigterm()
+    expect receive("ridge") == "COMPLETE 1\n" and since.exit_codes() == [0]
   })
 }
 

@@ -200,17 +200,75 @@ fn Site.take_turn(edit self, edit connection: Connection) {
 
   send_request(edit connection, turn, plan)
 
+  // However the turn ends, the fragments that did arrive are answered first.
+  var unanswered = Deque<Receipt>()
+  @read_fragments(edit connection, turn.window, plan, edit unanswered) catch e {
+    @answer_all(edit connection, edit unanswered)
+    fail e
+  }
+
+  @answer_all(edit connection, edit unanswered)
+}
+
+fn Site.read_fragments(
+  edit self,
+  edit connection: Connection,
+  window: Int,
+  plan: [Fragment],
+  edit unanswered: Deque<Receipt>,
+) {
   // A fragment is read even if the window has faded, so that the site can stay connected.
   for fragment in plan {
-    header = connection.read_exact(fragments.header_size)
-    check_connected(@session)
+    header = @read_while_answering(edit connection, fragments.header_size, edit unanswered)
     if header != fragment.header() { fail UnaskedInput {} }
-    payload = connection.read_exact(fragment.length)
-    check_connected(@session)
+    payload = @read_while_answering(edit connection, fragment.length, edit unanswered)
     check_memory(@session.site)
-    receipt = @deliver(turn.window, fragment, payload)
-    @wait_for_save(edit connection, receipt.id)
-    connection.send(@reply_to(receipt))
+    unanswered.push_back(@deliver(window, fragment, payload))
+  }
+}
+
+// Neither side may hold up the other. A fragment mustn't sit unread while earlier ones are saved,
+// and a site may be waiting for a reply before it sends any more.
+fn Site.read_while_answering(
+  edit self,
+  edit connection: Connection,
+  size: Size,
+  edit unanswered: Deque<Receipt>,
+) -> List<u8> {
+  while connection.buffered_size() < size and unanswered.first() is some(oldest) {
+    if @can_answer(oldest) {
+      @answer_ready(edit connection, edit unanswered)
+    } else {
+      signal = station.save_signal(@session.site)
+      _ = connection.wait_for_more_input_or(signal, forever, () => @can_answer(oldest))
+    }
+
+    check_connected(@session)
+  }
+
+  bytes = connection.read_exact(size)
+  check_connected(@session)
+  bytes
+}
+
+fn Site.can_answer(self, receipt: Receipt) -> Bool {
+  receipt.is_late or not Station.is_saving(@key(receipt.id))
+}
+
+fn Site.answer_all(edit self, edit connection: Connection, edit unanswered: Deque<Receipt>) {
+  while unanswered.first() is some(oldest) {
+    @wait_for_save(edit connection, oldest.id)
+    @answer_ready(edit connection, edit unanswered)
+  }
+}
+
+// Sends the replies that are ready, up to the first that isn't.
+fn Site.answer_ready(edit self, edit connection: Connection, edit unanswered: Deque<Receipt>) {
+  while unanswered.first() is some(oldest) and @can_answer(oldest) {
+    check_connected(@session)
+    reply = @reply_to(oldest)
+    _ = unanswered.pop_front()
+    connection.send(reply)
   }
 }
 
