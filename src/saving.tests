@@ -1,8 +1,8 @@
 // These tests run the real main through restarts, and on a disk that's slow or failing.
 import tasks
 import server/scenarios {
-  checkpoint, close, connect_to, kill, power_loss, run_command, send_sigterm, set_disk_fault, start,
-  wait, write_bytes, write_bytes_until,
+  DiskFault, checkpoint, close, connect_to, kill, power_loss, run_command, send_sigterm,
+  set_disk_fault, start, wait, write_bytes, write_bytes_until,
 }
 import ./main
 import ./scenes {
@@ -199,6 +199,73 @@ test "a shutdown answers a fragment that's being saved" {
     since = checkpoint()
     send_sigterm()
     expect receive("ridge") == "COMPLETE 1\n" and since.exit_codes() == [0]
+  })
+}
+
+// ## A disk that fails
+
+fn expect_disk_error(connection: Str, bytes: [u8]) {
+  since = checkpoint()
+  ending = write_bytes(connection, bytes, 10s)
+  expect ending.bytes() == "ERR disk\n" and ending.is_closed()
+  expect since.was_logged("error: a fragment couldn't be saved")
+  close(connection)
+}
+
+test "what can't be saved gets ERR disk, and the master works again when the disk does" {
+  fault = each(DiskFault.full, :error, :slow(30s))
+  with_server(() => {
+    first = "1 ridge 1 size=9 at={complete("ridge", "depth=142")}\n"
+    set_disk_fault(fault)
+    expect send("ridge", "OFFER 2 6 8ba44e4f\nQUEUE\n") == "OK 0\nQUEUED 1\n"
+    expect operate("TRAIL 64 2000") == "OK 2\n"
+    expect receive("ridge") == "WINDOW 2 64 1\nSEND 2 1 0 6\n"
+    second = "2 ridge 2 size=6 at={start_a_second()}\n"
+    expect_disk_error("ridge", fragment(2, 1, "swe=38"))
+    expect operate("MESSAGES\nPARTIAL") == "OK 1\n{first}OK 0\n"
+    expect operate("READ ridge 1\nREAD ridge 2") == "OK 9\ndepth=142\nERR missing\n"
+
+    expect send("ridge", "SITE ridge\n{reading_offer}") == "OK\nHAVE\n"
+    expect_disk_error("ridge", "OFFER 2 6 8ba44e4f\n")
+
+    set_disk_fault(:ok)
+    if fault is :slow(time) { wait(time) }
+    expect send("ridge", "SITE ridge\n") == "OK\n"
+    expect write_bytes("ridge", "OFFER 2 6 8ba44e4f\n", 10s).bytes() == "HAVE\n"
+    expect operate("MESSAGES") == "OK 2\n{first}{second}"
+    restart(:power_cut)
+    expect operate("MESSAGES") == "OK 2\n{first}{second}"
+  })
+}
+
+test "ERR disk comes in time for a site that's still in its turn" {
+  rest = each(List<u8>(), copy fragment(1, 1, "x")[..5])
+  with_server(() => {
+    give_window_for("ridge", 2, 60_000)
+    set_disk_fault(:full)
+    expect_disk_error("ridge", fragment(0, 1, "x") + rest)
+  })
+}
+
+test "ERR disk comes in time for an offer that waited behind another" {
+  with_server(() => {
+    give_window_for("ridge", 2, 60_000)
+    set_disk_fault(:slow(7s))
+    expect send("ridge", fragment(0, 1, "x")) == ""
+    expect send("ridge", fragment(1, 1, "x")) == ""
+    expect send_and_listen("redial", "SITE ridge\n{offer(0, "x")}{offer(1, "x")}", 10s)
+      == "OK\nHAVE\nERR disk\n"
+  })
+}
+
+test "a failure that soon passes costs a site nothing but time" {
+  fault = each(DiskFault.full, :error)
+  with_server(() => {
+    give_window("ridge", "depth=142", 64)
+    set_disk_fault(fault)
+    expect send_and_listen("ridge", fragment(1, 1, "depth=142"), 3s) == ""
+    set_disk_fault(:ok)
+    expect send_and_listen("ridge", "", 4s) == "COMPLETE 1\n"
   })
 }
 

@@ -13,6 +13,7 @@ import ./station { Admission, Station, Turn }
 const max_line_size = 256
 const max_name_size = 64
 const max_pending = 1000
+const max_save_wait = 8s  // ERR disk has to come within ten seconds.
 const never_woken = tasks.Notify.new()
 
 pub const memory_per_site = 256 << 10  // its pending messages, and the largest fragment
@@ -25,7 +26,10 @@ data Offer { id: MessageId, label: Label }
 type Command = offer(Offer) | queue
 
 // A fragment that has yet to be answered.
-data Receipt { id: MessageId, number: Int, is_late: Bool }
+data Receipt { id: MessageId, number: Int, is_late: Bool, due_by: MonotonicTime }
+
+// An answer has waited too long for the disk.
+data NotSaved {}
 
 // Anything from a queued site, or a header other than the one that was asked for.
 data UnaskedInput {}
@@ -53,7 +57,12 @@ fn parse_command(line: [u8]) -> Command? {
 
 // However the connection ends, even in a panic, its session loses any place and name that it has.
 // `pending` has the messages that it has offered on this connection and has yet to finish.
-unique type Site { session: Session, pending: List<Offer> = [] } cleanup Station.disconnect(session)
+// Its offers share one allowance of time, since a site may send many at once.
+unique type Site {
+  session: Session,
+  pending: List<Offer> = [],
+  offer_wait_left: Duration = max_save_wait,
+} cleanup Station.disconnect(session)
 
 pub fn handle_connection(edit connection: Connection) {
   // Only a greeting that's accepted can replace a connection, and only one of the name that it
@@ -75,7 +84,7 @@ pub fn handle_connection(edit connection: Connection) {
   connection.send("OK\n")
 
   // A redial breaks off whatever this connection is waiting for, even a write.
-  tasks.cancel_when(() => site.serve(edit connection), () => wait_for_redial(session)) catch e {
+  tasks.cancel_when(() => site.converse(edit connection), () => wait_for_redial(session)) catch e {
     if Station.is_connected(session) { fail e }
     send_replaced(edit connection)
 
@@ -104,6 +113,13 @@ fn send_replaced(edit connection: Connection) {
   connection.mark_idle()
 }
 
+fn Site.converse(edit self, edit connection: Connection) {
+  @serve(edit connection) catch NotSaved(_) {
+    logging.error("a fragment couldn't be saved in time", [("site", "{@session.site}")])
+    connection.send("ERR disk\n")
+  }
+}
+
 fn Site.serve(edit self, edit connection: Connection) {
   loop {
     connection.mark_idle()
@@ -112,7 +128,7 @@ fn Site.serve(edit self, edit connection: Connection) {
     command = parse_command(line) else return connection.send("ERR bad\n")
     match command {
       :offer(offer) => {
-        @wait_for_save(edit connection, offer.id)
+        @wait_to_offer(edit connection, offer.id)
         connection.send(@offer(offer))
       }
       :queue if @pending.is_empty() => connection.send("ERR empty\n")
@@ -131,6 +147,14 @@ fn check_memory(site: Str) {
 }
 
 fn Site.key(self, id: MessageId) -> MessageKey { MessageKey { site: @session.site, id } }
+
+// The site's previous connection may have left a fragment of this message that isn't saved yet.
+fn Site.wait_to_offer(edit self, edit connection: Connection, id: MessageId) {
+  if not Station.is_saving(@key(id)) { return }
+  due_by = Clock.monotonic() + @offer_wait_left
+  @wait_for_save(edit connection, id, due_by)
+  @offer_wait_left = due_by - Clock.monotonic()
+}
 
 // Returns the reply.
 fn Site.offer(edit self, offer: Offer) -> Text {
@@ -239,8 +263,10 @@ fn Site.read_while_answering(
     if @can_answer(oldest) {
       @answer_ready(edit connection, edit unanswered)
     } else {
+      time_left = oldest.due_by - Clock.monotonic()
+      if time_left <= 0s { fail NotSaved {} }
       signal = station.save_signal(@session.site)
-      _ = connection.wait_for_more_input_or(signal, forever, () => @can_answer(oldest))
+      _ = connection.wait_for_more_input_or(signal, time_left, () => @can_answer(oldest))
     }
 
     check_connected(@session)
@@ -257,7 +283,7 @@ fn Site.can_answer(self, receipt: Receipt) -> Bool {
 
 fn Site.answer_all(edit self, edit connection: Connection, edit unanswered: Deque<Receipt>) {
   while unanswered.first() is some(oldest) {
-    @wait_for_save(edit connection, oldest.id)
+    @wait_for_save(edit connection, oldest.id, oldest.due_by)
     @answer_ready(edit connection, edit unanswered)
   }
 }
@@ -301,7 +327,8 @@ fn Site.deliver(self, window: Int, fragment: Fragment, payload: [u8]) -> Receipt
     else panic("a plan has only pending messages")
   reception = Station.receive(window, @session, offer.id, offer.label, fragment.number, payload)
   if reception is :unexpected { panic("a plan carries on from where each message left off") }
-  Receipt { id: offer.id, number: fragment.number, is_late: reception is :late }
+  due_by = Clock.monotonic() + max_save_wait
+  Receipt { id: offer.id, number: fragment.number, is_late: reception is :late, due_by }
 }
 
 // Returns the reply to a fragment that's no longer being saved.
@@ -330,13 +357,14 @@ fn Site.reply_to(edit self, receipt: Receipt) -> Text {
 }
 
 // Waits until no fragment of the message is being saved.
-fn Site.wait_for_save(self, edit connection: Connection, id: MessageId) {
+fn Site.wait_for_save(self, edit connection: Connection, id: MessageId, due_by: MonotonicTime) {
   key = @key(id)
   if not Station.is_saving(key) { return }
   connection.flush()  // Earlier replies needn't wait for the disk.
-  _ = station.save_signal(key.site).wait_until(() => not Station.is_saving(key))
+  time_left = due_by - Clock.monotonic()
+  _ = station.save_signal(key.site).wait_until(time_left, () => not Station.is_saving(key))
   check_connected(@session)
-  if Station.is_saving(key) { fail listener.EndReason.draining }
+  if Station.is_saving(key) { fail NotSaved {} }
 }
 
 fn wait_for_window(edit connection: Connection, session: Session, unsent: [Progress]) -> Turn {
