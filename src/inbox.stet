@@ -2,6 +2,7 @@
 // It runs inside the shared state, where a panic would end the whole server.
 must only panic explicitly
 
+import bytes { Bytes }
 import crc
 import ./fragments { MessageId, MessageSize, Progress }
 
@@ -22,6 +23,11 @@ pub data Complete { label: Label, bytes: List<u8>, at: Moment } where bytes.size
 
 // A fragment, and when it arrived.
 pub data Delivery { key: MessageKey, label: Label, number: Int, payload: List<u8>, at: Moment }
+
+// What's saved. Replaying these in order rebuilds an inbox.
+pub type Record = delivery(Delivery) | partial(key: MessageKey, message: Partial)
+
+pub Record is Bytes { is_saved = true }
 
 pub type Inbox {
   pub readonly partial: Map<MessageKey, Partial> = Map(),
@@ -163,6 +169,21 @@ pub fn Inbox.add(
   if crc.crc32(0, bytes) != label.checksum { return :corrupt }
   @complete[key] = Complete { label, bytes, at }
   :completed
+}
+
+// Puts back a message that was saved in part. Returns false if there's one with that key already.
+pub fn Inbox.restore_partial(edit self, key: MessageKey, take message: Partial) -> Bool {
+  claim result == not ((old @partial).has(key) or (old @complete).has(key))
+  claim @partial.get(key) == if result { some(old message) } else { (old @partial).get(key) }
+  claim every other: MessageKey {
+    other == key or @partial.get(other) == (old @partial).get(other)
+  }
+
+  claim identical(@complete, old @complete)
+
+  if @partial.has(key) or @complete.has(key) { return false }
+  @partial[key] = message
+  true
 }
 
 // Only for its claim, which ties splitting to rejoining: a message that's sent through windows of

@@ -1,19 +1,16 @@
 // Saves the fragments that have arrived, and loads them at the next start. This runs on a core of
 // its own, so that no connection is held up by a call that blocks on the disk.
-import bytes { Bytes }
+import bytes
 import logging
 import tasks
 import server/config
 import server/wal
-import ./inbox { Delivery }
+import ./inbox { Record }
 import ./station { Station }
 
 const retry_delay = 100ms
-
-// Replaying these in order rebuilds the inbox.
-type Record = delivery(Delivery)
-
-Record is Bytes { is_saved = true }
+const min_checkpoint_growth = 1 << 20
+const max_startup_checkpoint_wait = 10s
 
 // Loads what's in `folder`, and only then starts the listeners. Returns once they have stopped.
 pub fn run(folder: Path) {
@@ -21,19 +18,54 @@ pub fn run(folder: Path) {
     fail config.exit_error(1, "can't use the folder {folder}: {e}")
   }
 
-  log.disable_checkpoints()
+  log.set_checkpoint_size(min_checkpoint_growth)
   with wal.Wal = edit log {
     tasks.cancel_when(
-      () => config.run_until_servers_exit(keep_saving),
-      () => wal.run_writer(_ => false, _ => true),
+      () => {
+        wait_for_checkpoint()
+        config.run_until_servers_exit(keep_saving)
+      },
+      () => wal.run_writer(dump, record => bytes.try_decode<Record>(record) is not none),
     )
   }
 }
 
+// A crash may have cut a checkpoint short. If that happened in every run, the log would never
+// shrink.
+fn wait_for_checkpoint() {
+  tasks.limit_waits(max_startup_checkpoint_wait, () => {
+    while wal.is_checkpoint_due() and tasks.sleep(10ms) is :woke {}
+  })
+}
+
 fn replay(record: [u8]) -> Bool {
-  match bytes.try_decode<Record>(record) else return false {
-    :delivery(delivery) => Station.restore(delivery)
+  Station.restore(bytes.try_decode<Record>(record) else return false)
+}
+
+// Writes a checkpoint, which takes the place of all the records so far. It has one for each message
+// that's kept, so it leaves out those that were discarded.
+fn dump(checkpoint: wal.Checkpoint) -> Bool {
+  // Complete messages never change or move, so saving can go on between them.
+  early_count = Station.counts().complete
+  for i in 0..early_count {
+    checkpoint.put(bytes.encode(Station.complete_record(i)))
+    if not checkpoint.yield_now() { return false }
   }
+
+  // Nothing waits from here on, and only this core changes the inbox, so the rest is of one moment.
+  counts = Station.counts()
+  written_count = wal.last_seq()
+  checkpoint.set_last_seq(written_count)
+  for i in early_count..counts.complete { checkpoint.put(bytes.encode(Station.complete_record(i))) }
+  for i in 0..counts.partial { checkpoint.put(bytes.encode(Station.partial_record(i))) }
+
+  // These are among the records that are being replaced, but haven't reached the inbox yet.
+  for number in counts.saved_deliveries + 1..=written_count {
+    delivery = Station.unsaved(number) else panic("a delivery is kept until it's confirmed")
+    checkpoint.put(bytes.encode(Record.delivery(delivery)))
+  }
+
+  true
 }
 
 // Nothing is given up on: whatever the disk refuses is tried again until it's saved.

@@ -1,8 +1,8 @@
 // These tests run the real main through restarts, and on a disk that's slow or failing.
 import tasks
 import server/scenarios {
-  DiskFault, checkpoint, close, connect_to, kill, power_loss, run_command, send_sigterm,
-  set_disk_fault, start, wait, write_bytes, write_bytes_until,
+  DiskFault, checkpoint, close, connect_to, kill, power_loss, read_file_bytes, run_command,
+  send_sigterm, set_disk_fault, start, wait, write_bytes, write_bytes_until,
 }
 import ./main
 import ./scenes {
@@ -266,6 +266,75 @@ test "a failure that soon passes costs a site nothing but time" {
     expect send_and_listen("ridge", fragment(1, 1, "depth=142"), 3s) == ""
     set_disk_fault(:ok)
     expect send_and_listen("ridge", "", 4s) == "COMPLETE 1\n"
+  })
+}
+
+// ## The folder's size
+
+fn folder_size() -> Int {
+  ["0", "1", "end", "torn"].sum(ending => read_file_bytes("data/messages.{ending}")?.size else 0)
+}
+
+fn large_message(id: Int) -> Text { id.zero_pad(10).repeat(6000) }
+
+// Sends 600 KB, as ten messages from `first_id` on, and doesn't wait for the replies.
+fn send_large_messages(site: Str, first_id: Int, is_garbled: Bool = false) {
+  ids = List.filled_by(10, i => first_id + i)
+  offers = ids.map(id => offer(id, large_message(id))).join("")
+
+  // A scene runs both cores as one, so there the blocking syncs of a checkpoint do hold these up.
+  expect write_bytes(site, "SITE {site}\n{offers}QUEUE\n", 10s).bytes().ends_with("QUEUED 1\n")
+  expect write_bytes("operator", "TRAIL 1000000 60000\n", 10s).bytes().starts_with("OK ")
+  expect write_bytes(site, "", 10s).bytes().starts_with("WINDOW ")
+  burst = ids.map(id => fragment(u32(id), 1, large_message(if is_garbled { id + 1 } else { id })))
+  _ = write_bytes(site, burst.flatten(), 0s)
+}
+
+test "the folder doesn't grow with discarded messages or restarts, and keeps the rest" {
+  stop = each(Stop.all)
+  with_server(() => {
+    _ = complete("peak", "ok")
+    give_window("saddle", "depth=142", 11)
+    expect send("saddle", fragment(1, 1, "dep") + "QUEUE\n") == "STORED 1 1\nQUEUED 1\n"
+    expect operate("TRAIL 11 1500") == "OK 3\n"
+    expect send("saddle", fragment(1, 2, "th=")).ends_with("STORED 1 2\n")
+    views = "MESSAGES\nPARTIAL\nREAD peak 1"
+    kept = operate(views)
+
+    for _ in 0..8 {
+      send_large_messages("ridge", 0, is_garbled: true)
+      expect send_and_listen("ridge", "", 1s).count("CORRUPT") == 10
+      restart(stop)
+      expect operate(views) == kept
+      expect 0 < folder_size() < 1500 << 10
+    }
+
+    close("saddle")
+    expect operate("TRAIL 64 1500") == "OK 1\n"
+    expect send("saddle", "SITE saddle\n{reading_offer}QUEUE\n").ends_with("SEND 1 3 6 3\n")
+    expect send("saddle", fragment(1, 3, "142")) == "COMPLETE 1\n"
+  })
+}
+
+test "messages that are being saved as the log is rewritten are kept, once each and in order" {
+  // The longer runs have a checkpoint that's large enough to pause for the disk.
+  (site_count, sync_time) = each((5, 10ms), (5, 300ms), (5, 1s), (20, 1s), (24, 700ms))
+  with_server(() => {
+    set_disk_fault(:slow(sync_time))
+    sites = List.filled_by(site_count, i => "site-{i}")
+    for i, site in sites { send_large_messages(site, 10 * i) }
+    wait(20s)
+    for site in sites { expect receive(site).count("COMPLETE") == 10 }
+    listing = operate("MESSAGES")
+    lines = List.filled_by(10 * site_count, id => "{id + 1} {sites[id / 10]} {id} size=60000\n")
+    expect untimed(listing) == "OK {lines.size}\n{lines.join("")}"
+
+    set_disk_fault(:ok)
+    restart(:power_cut, [])
+    expect operate("MESSAGES") == listing
+    for id in 0..lines.size {
+      expect operate("READ {sites[id / 10]} {id}") == "OK 60000\n{large_message(id)}\n"
+    }
   })
 }
 

@@ -4,7 +4,7 @@ must only panic explicitly
 import tasks
 import server/waiters { Waiters }
 import ./fragments { Budget, MessageId }
-import ./inbox { Delivery, Inbox, Label, MessageKey }
+import ./inbox { Delivery, Inbox, Label, MessageKey, Record }
 import ./schedule { Place, Schedule, Session, Window }
 
 pub locked port Station = State {
@@ -24,6 +24,9 @@ pub locked port Station = State {
   unsaved,
   confirm_next,
   restore,
+  counts,
+  complete_record,
+  partial_record,
   queue,
   usage,
   partial_messages,
@@ -325,10 +328,43 @@ pub fn State.confirm_next(edit self, durable_count: Int) -> Saved? {
   Saved { key, size: label.size, fragment_count: number, arrival }
 }
 
-// Adds a delivery that an earlier run saved. Returns false if it doesn't follow on from the others.
-pub fn State.restore(edit self, delivery: Delivery) -> Bool {
-  Delivery { key, label, number, payload, at } = delivery
-  @backlog.is_empty() and @inbox.add(key, label, number, payload, at) is not :unexpected
+// Replays what an earlier run saved. Returns false if it doesn't follow on from the records before.
+pub fn State.restore(edit self, take record: Record) -> Bool {
+  if not @backlog.is_empty() { return false }
+  match take record {
+    :delivery(Delivery { key, label, number, payload, at }) =>
+      @inbox.add(key, label, number, payload, at) is not :unexpected
+    :partial(key, message) => @inbox.restore_partial(key, message)
+  }
+}
+
+pub data Counts { complete: Size, partial: Size, saved_deliveries: Size }
+
+pub fn State.counts(self) -> Counts {
+  Counts {
+    complete: @inbox.complete.size,
+    partial: @inbox.partial.size,
+    saved_deliveries: @saved_count,
+  }
+}
+
+// The complete message at that position, as if it had come in one fragment.
+pub fn State.complete_record(self, position: Size) -> Record {
+  if position >= @inbox.complete.size { panic("there's no such complete message") }
+  key = @inbox.complete.key_at(position)
+  message = @inbox.complete.value_at(position)
+  :delivery(Delivery {
+    key,
+    label: message.label,
+    number: 1,
+    payload: message.bytes,
+    at: message.at,
+  })
+}
+
+pub fn State.partial_record(self, position: Size) -> Record {
+  if position >= @inbox.partial.size { panic("there's no such partial message") }
+  :partial(@inbox.partial.key_at(position), @inbox.partial.value_at(position))
 }
 
 // ## What operators see
