@@ -1,4 +1,5 @@
 // These tests run the real main through restarts, and on a disk that's slow or failing.
+import runtime
 import tasks
 import server/scenarios {
   DiskFault, checkpoint, close, connect_to, kill, power_loss, read_file_bytes, run_command,
@@ -158,12 +159,14 @@ test "a site may wait for each reply, even in the middle of its next fragment" {
   })
 }
 
-test "a fragment is answered before the ERR bad for the next" {
+test "a fragment is answered before the ERR bad or ERR full for the next" {
+  (next_id, is_memory_short, refusal) = each((u32(7), false, "ERR bad"), (u32(1), true, "ERR full"))
   with_server(() => {
     give_window_for("ridge", 2, 5000)
     set_disk_fault(:slow(500ms))
-    expect send_and_listen("ridge", fragment(0, 1, "x") + fragment(7, 1, "x"), 1s)
-      == "COMPLETE 0\nERR bad\n"
+    expect send("ridge", fragment(0, 1, "x")) == ""
+    runtime.simulate_memory_shortage(is_memory_short)
+    expect send_and_listen("ridge", fragment(next_id, 1, "x"), 1s) == "COMPLETE 0\n{refusal}\n"
   })
 }
 

@@ -228,6 +228,8 @@ fn Site.take_turn(edit self, edit connection: Connection) {
   var unanswered = Deque<Receipt>()
   @read_fragments(edit connection, turn.window, plan, edit unanswered) catch e {
     @answer_all(edit connection, edit unanswered)
+    connection.flush()
+    connection.mark_idle()  // A failure in the middle of a reply would reset the connection.
     fail e
   }
 
