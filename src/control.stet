@@ -1,7 +1,7 @@
 // Handles a connection from an operator, or from the radio's trail detector.
 import logging
 import time
-import server/listener
+import server/listener { Connection }
 import ./fragments { Budget }
 import ./inbox { MessageKey }
 import ./station { Station }
@@ -9,6 +9,7 @@ import ./station { Station }
 const max_line_size = 256
 const max_trail_ms = 60_000
 const page_size = 1000
+const piece_size = 15 << 10
 
 type Command =
   | trail(budget: Budget, lasts: Duration)
@@ -43,7 +44,7 @@ fn parse_trail_length(text: Str) -> Duration? {
   if 1 <= ms <= max_trail_ms { Duration.from_ms(Int(ms)) } else { none }
 }
 
-pub fn handle_connection(edit connection: listener.Connection) {
+pub fn handle_connection(edit connection: Connection) {
   loop {
     connection.mark_idle()
     line = connection.read_line(max_line_size)
@@ -51,18 +52,18 @@ pub fn handle_connection(edit connection: listener.Connection) {
     // A bad line closes the connection, since the client may be speaking some other protocol.
     command = parse_command(line) else return connection.send("ERR bad\n")
     connection.idle_timeout = forever  // The sky can be quiet for a long time.
-    connection.send(reply_to(command))
+    answer(edit connection, command)
   }
 }
 
-fn reply_to(command: Command) -> List<u8> {
+fn answer(edit connection: Connection, command: Command) {
   match command {
-    :trail(budget, lasts) => announce(budget, lasts).into_bytes()
-    :queue => list_queue().into_bytes()
-    :windows => list_windows().into_bytes()
-    :partial(after) => list_partial(after).into_bytes()
-    :messages(after) => list_complete(after).into_bytes()
-    :read_message(key) => read_message(key)
+    :trail(budget, lasts) => connection.send(announce(budget, lasts))
+    :queue => list_queue(edit connection)
+    :windows => list_windows(edit connection)
+    :partial(after) => list_partial(edit connection, after)
+    :messages(after) => list_complete(edit connection, after)
+    :read_message(key) => connection.send(read_message(key))
   }
 }
 
@@ -76,38 +77,45 @@ fn announce(budget: Budget, lasts: Duration) -> Text {
   "OK {number}\n"
 }
 
-// Each line ends with a newline already.
-fn listing(lines: [Text], totals: Str = "") -> Text { "OK {lines.size}{totals}\n{lines.join("")}" }
+// A listing is sent in pieces, since a connection gets little memory once messages have filled it.
+fn send_listing<T>(edit connection: Connection, items: [T], totals: Str, line_for: fn(T) -> Text) {
+  var piece = "OK {items.size}{totals}\n"
+  for item in items {
+    if piece.size > piece_size { connection.send(replace(edit piece, "")) }
+    piece.add("{line_for(item)}\n")
+  }
 
-fn list_queue() -> Text {
-  listing(Station.queue().map(place => {
-    "{place.session.site} messages={place.message_count} bytes={place.byte_count}\n"
-  }))
+  connection.send(piece)
 }
 
-fn list_windows() -> Text {
+fn list_queue(edit connection: Connection) {
+  send_listing(edit connection, Station.queue(), "", place => {
+    "{place.session.site} messages={place.message_count} bytes={place.byte_count}"
+  })
+}
+
+fn list_windows(edit connection: Connection) {
   usage = Station.usage()
   lines = usage.windows.filter_map((number, window) => {
-    window.holder.map(
-      holder => "{number} {holder.site} budget={window.budget} used={window.used}\n"
-    )
+    window.holder.map(holder => "{number} {holder.site} budget={window.budget} used={window.used}")
   })
 
-  listing(lines, " announced={usage.announced_count} taken={usage.taken_count}")
+  totals = " announced={usage.announced_count} taken={usage.taken_count}"
+  send_listing(edit connection, lines, totals, line => line)
 }
 
-fn list_partial(after: MessageKey?) -> Text {
-  listing(Station.partial_messages(after, page_size).map(message => {
+fn list_partial(edit connection: Connection, after: MessageKey?) {
+  send_listing(edit connection, Station.partial_messages(after, page_size), "", message => {
     progress = "received={message.received} fragments={message.fragment_count}"
-    "{message.key.site} {message.key.id} size={message.size} {progress}\n"
-  }))
+    "{message.key.site} {message.key.id} size={message.size} {progress}"
+  })
 }
 
-fn list_complete(after: Size) -> Text {
-  listing(Station.complete_messages(after, page_size).map(message => {
+fn list_complete(edit connection: Connection, after: Size) {
+  send_listing(edit connection, Station.complete_messages(after, page_size), "", message => {
     at = time.Timestamp.of(message.at.round_down(1s))
-    "{message.number} {message.key.site} {message.key.id} size={message.size} at={at}\n"
-  }))
+    "{message.number} {message.key.site} {message.key.id} size={message.size} at={at}"
+  })
 }
 
 fn read_message(key: MessageKey) -> List<u8> {

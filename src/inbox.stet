@@ -95,6 +95,13 @@ pub fn Inbox.expects(self, key: MessageKey, label: Label, number: Int, length: I
     and 0 < length <= label.size - progress.received
 }
 
+// Takes now the memory that a partial message will need to grow by `length` bytes.
+pub fn Inbox.make_room(edit self, key: MessageKey, length: Size) {
+  claim identical(self, old self)
+
+  if edit @partial.get(key) is some(message) { message.bytes.reserve(length) }
+}
+
 // What became of a message's latest fragment.
 pub fn Inbox.outcome(self, key: MessageKey) -> Arrival {
   if @complete.has(key) { :completed } else if @partial.has(key) { :stored } else { :corrupt }

@@ -1,7 +1,10 @@
 // Saves the fragments that have arrived, and loads them at the next start. This runs on a core of
 // its own, so that no connection is held up by a call that blocks on the disk.
 import bytes
+import error
+import io
 import logging
+import serving
 import tasks
 import server/config
 import server/wal
@@ -12,17 +15,21 @@ const retry_delay = 100ms
 const min_checkpoint_growth = 1 << 20
 const max_startup_checkpoint_wait = 10s
 
+// Fragments are refused at 70% of the memory limit, but the last may grow the inbox's tables by an
+// eighth. So loading allows more, and a master that stopped then can start again. What's left is
+// enough for operators' longest replies.
+const max_loaded_percent = 82
+const spare_pages = (3 << 20) / 4096
+
 // Loads what's in `folder`, and only then starts the listeners. Returns once they have stopped.
 pub fn run(folder: Path) {
-  var log = wal.open(folder, "messages", record => replay(record)) catch e {
-    fail config.exit_error(1, "can't use the folder {folder}: {e}")
-  }
-
+  _lock = take_folder(folder)
+  var log = load(folder)
   log.set_checkpoint_size(min_checkpoint_growth)
   with wal.Wal = edit log {
     tasks.cancel_when(
       () => {
-        wait_for_checkpoint()
+        finish_recovery(folder)
         config.run_until_servers_exit(keep_saving)
       },
       () => wal.run_writer(dump, record => bytes.try_decode<Record>(record) is not none),
@@ -30,17 +37,59 @@ pub fn run(folder: Path) {
   }
 }
 
-// A crash may have cut a checkpoint short. If that happened in every run, the log would never
-// shrink.
-fn wait_for_checkpoint() {
+// ## Starting
+
+fn refusal(folder: Path, reason: LogLine) -> error.Error {
+  config.exit_error(1, "can't use the folder {folder}: {reason}")
+}
+
+// The log would open on a disk that takes no writes, so this tries one first.
+fn take_folder(folder: Path) -> io.Lock {
+  io.make_folders(folder) catch e { fail refusal(folder, "it can't be created: {e}") }
+  lock = io.lock("{folder}/", 0s) catch e {
+    fail refusal(folder, if e.reason is :busy { "another master is using it" } else { "{e}" })
+  }
+
+  probe: Path = "{folder}/probe"
+  {
+    io.save(probe, "x")
+    io.remove(probe)
+  } catch e {
+    fail refusal(folder, "it can't be written: {e}")
+  }
+
+  lock
+}
+
+fn load(folder: Path) -> wal.Writer {
+  var is_too_large = false
+  wal.open(folder, "messages", record => {
+    is_restored = bytes.try_decode<Record>(record) is some(decoded) and Station.restore(decoded)
+    is_too_large = serving.lasts_past(max_loaded_percent, spare_pages)
+    is_restored and not is_too_large
+  }) catch e {
+    if is_too_large {
+      fail refusal(folder, "what's saved doesn't fit the memory limit")
+    }
+
+    fail refusal(folder, if e.cause is :damaged { "what's saved is damaged: {e}" } else { "{e}" })
+  }
+}
+
+fn finish_recovery(folder: Path) {
+  // After a crash, the last records that were loaded may not be durable until the log is copied.
+  if not wal.wait_synced(wal.last_seq()) {
+    fail refusal(folder, "the copy of the log that's needed after a crash can't be written")
+  }
+
+  // A crash may have cut a checkpoint short. If that happened in every run, the log would never
+  // shrink.
   tasks.limit_waits(max_startup_checkpoint_wait, () => {
     while wal.is_checkpoint_due() and tasks.sleep(10ms) is :woke {}
   })
 }
 
-fn replay(record: [u8]) -> Bool {
-  Station.restore(bytes.try_decode<Record>(record) else return false)
-}
+// ## Saving
 
 // Writes a checkpoint, which takes the place of all the records so far. It has one for each message
 // that's kept, so it leaves out those that were discarded.

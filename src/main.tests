@@ -498,6 +498,7 @@ test "a redial is told HAVE for a message whose COMPLETE was never read" with sc
   with_server(() => {
     give_window("ridge", "depth=142", 64)
     expect write_bytes("ridge", fragment(1, 1, "depth=142"), 0s).bytes().is_empty()
+    wait(100ms)  // It has to be saved first.
     expect untimed(operate("MESSAGES")) == "OK 1\n1 ridge 1 size=9\n"
     expect send("redial", "SITE ridge\n{reading_offer}") == "OK\nHAVE\n"
     expect untimed(operate("MESSAGES")) == "OK 1\n1 ridge 1 size=9\n"

@@ -3,7 +3,7 @@ import runtime
 import tasks
 import server/scenarios {
   DiskFault, checkpoint, close, connect_to, kill, power_loss, read_file_bytes, run_command,
-  send_sigterm, set_disk_fault, start, wait, write_bytes, write_bytes_until,
+  send_sigterm, set_disk_fault, start, wait, write_bytes, write_bytes_until, write_file,
 }
 import ./main
 import ./scenes {
@@ -26,12 +26,16 @@ fn stop_by(stop: Stop) {
 }
 
 // The operator connects again, and so does each of `sites` when it next writes.
-fn restart(stop: Stop, sites: [Str] = ["ridge"]) {
-  stop_by(stop)
+fn start_again(sites: [Str] = ["ridge"]) {
   start([])
   for site in sites { close(site) }
   close("operator")
   connect_to("operator", 9000)
+}
+
+fn restart(stop: Stop, sites: [Str] = ["ridge"]) {
+  stop_by(stop)
+  start_again(sites)
 }
 
 // A site connects, and sends a whole message through one window. Returns the time.
@@ -274,9 +278,11 @@ test "a failure that soon passes costs a site nothing but time" {
 
 // ## The folder's size
 
-fn folder_size() -> Int {
-  ["0", "1", "end", "torn"].sum(ending => read_file_bytes("data/messages.{ending}")?.size else 0)
+fn saved_files() -> List<List<u8>?> {
+  ["0", "1", "end", "torn"].map(ending => read_file_bytes("data/messages.{ending}"))
 }
+
+fn folder_size() -> Int { saved_files().sum(file => file?.size else 0) }
 
 fn large_message(id: Int) -> Text { id.zero_pad(10).repeat(6000) }
 
@@ -346,7 +352,9 @@ test "messages that are being saved as the log is rewritten are kept, once each 
 const other_ports = "--listen 127.0.0.1:8091 --control 127.0.0.1:9001"
 
 fn expect_refusal(folder: Str, reason: Str) {
+  before = saved_files()
   outcome = run_command("{other_ports} --data {folder}")
+  expect saved_files() == before
   expect outcome.exit_code == 1 and outcome.stdout == ""
   expect outcome.stderr.contains("folder {folder}: ") and outcome.stderr.contains(reason)
 }
@@ -354,13 +362,74 @@ fn expect_refusal(folder: Str, reason: Str) {
 test "the folder has to be given, and can't be a plain file" {
   scenarios.run(main.main, autostart: false, files: [("plain", "text")], () => {
     expect run_command(other_ports).exit_code == 2
-    expect_refusal("plain", "not_folder")
+    expect_refusal("plain", "it isn't a folder")
   })
 }
 
 test "a second master can't use the folder, and the first carries on" {
   with_server(() => {
-    expect_refusal("data", "another")
+    expect_refusal("data", "another master is using it")
     _ = complete("ridge", "depth=142")
+  })
+}
+
+test "a folder that can't be written is refused, and opens again once it can be" {
+  (stop, fault) = (each(Stop.all), each(DiskFault.full, :error))
+  with_server(() => {
+    _ = complete("ridge", "depth=142")
+    stop_by(stop)
+    set_disk_fault(fault)
+    expect_refusal("data", "it can't be ")
+
+    set_disk_fault(:ok)
+    start_again()
+    expect operate("READ ridge 1") == "OK 9\ndepth=142\n"
+  })
+}
+
+// Completes `count` messages, each through a window of its own, and returns their listing.
+fn complete_many(count: Int) -> Text {
+  for i in 0..count { _ = complete("site-{i}", "reading {i}.") }
+  operate("MESSAGES")
+}
+
+test "a change to a byte of the first message is refused as damage" {
+  stop = each(Stop.all)
+  with_server(() => {
+    _ = complete_many(100)
+    stop_by(stop)
+    var log = read_file_bytes("data/messages.0") else panic("there's no log")
+    at = log.find_bytes("reading 0.") else panic("the message isn't there")
+    log[at] = 'R'
+    write_file("data/messages.0", log)
+    expect_refusal("data", "what's saved is damaged")
+  })
+}
+
+test "a last write that was cut short needs no repair" {
+  kept_size = each(-20, 0, 5, 9)  // counted from the start of the message's bytes
+  with_server(() => {
+    listing = complete_many(2)
+    _ = complete("ridge", "depth=142")
+    kill()
+    log = read_file_bytes("data/messages.0") else panic("there's no log")
+    at = log.find_bytes("depth=142") else panic("the message isn't there")
+    write_file("data/messages.0", log[..at + kept_size])
+
+    start_again()
+    expect operate("MESSAGES") == listing
+    time = complete("ridge", "depth=142")
+    restart(:power_cut)
+    expect operate("MESSAGES 2") == "OK 1\n3 ridge 1 size=9 at={time}\n"
+  })
+}
+
+test "a master that stopped while memory was short starts again" {
+  with_server(() => {
+    listing = complete_many(2)
+    runtime.simulate_memory_shortage(true)
+    restart(:sigkill, [])
+    expect operate("MESSAGES\nREAD site-1 1") == "{listing}OK 10\nreading 1.\n"
+    expect send("ridge", "SITE ridge\n") == "ERR full\n"
   })
 }

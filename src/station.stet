@@ -285,6 +285,9 @@ pub fn State.receive(
   if not @schedule.carry(window, session, payload.size, Clock.monotonic()) { return :late }
   key = MessageKey { site: session.site, id }
   if @is_saving(key) or not @inbox.expects(key, label, number, payload.size) { return :unexpected }
+
+  // Otherwise a long backlog could pass every check of the memory, and then overfill it.
+  @inbox.make_room(key, payload.size)
   @saving.add(key)
   @backlog.push_back(Delivery { key, label, number, payload, at: Clock.now() })
   arrival_signal.wake_all()
@@ -403,7 +406,9 @@ pub fn State.partial_messages(self, after: MessageKey?, limit: Size) -> List<Sum
     if page.size > limit { page.pop(has_greater_key) }
   }
 
-  page.into_list().sorted_by(summary => summary.key)
+  var summaries = page.into_list()
+  summaries.sort_with((a, b) => a.key < b.key)
+  summaries
 }
 
 fn has_greater_key(a: Summary, b: Summary) -> Bool { a.key > b.key }
