@@ -4,6 +4,7 @@ import bytes
 import error
 import io
 import logging
+import runtime
 import serving
 import tasks
 import server/config
@@ -91,6 +92,9 @@ fn finish_recovery(folder: Path) {
 
 // ## Saving
 
+// About how much memory saving borrows for its buffers.
+pub fn working_memory() -> Int { (runtime.read(:memory_limit) else (1 << 30)) / 64 }
+
 // Writes a checkpoint, which takes the place of all the records so far. It has one for each message
 // that's kept, so it leaves out those that were discarded.
 fn dump(checkpoint: wal.Checkpoint) -> Bool {
@@ -124,9 +128,10 @@ fn keep_saving() {
   }
 }
 
-// Saves all that has arrived, with one sync. Returns false if the disk refused any of it.
+// Saves a batch of what has arrived, with one sync. Returns false if the disk refused any of it.
 fn save_batch() -> Bool {
-  is_written = write_unsaved()
+  // A batch whose sync has failed is still held, so it's waited for again before it's added to.
+  is_written = wal.last_seq() > Station.counts().saved_deliveries or write_batch()
   written_count = wal.last_seq()
   if not wal.wait_synced(written_count) { return false }
   while Station.confirm_next(written_count) is some(saved) { log_outcome(saved) }
@@ -136,9 +141,13 @@ fn save_batch() -> Bool {
 
 // The log numbers its records from 1, as the station does its deliveries, so the log's last number
 // says which is next.
-fn write_unsaved() -> Bool {
-  while Station.unsaved(wal.last_seq() + 1) is some(delivery) {
-    _ = wal.write(bytes.encode(Record.delivery(delivery))) catch _ { return false }
+fn write_batch() -> Bool {
+  // The log keeps a copy of a batch until it's synced, and a backlog may have filled the memory.
+  var room = working_memory() / 2
+  while room > 0 and Station.unsaved(wal.last_seq() + 1) is some(delivery) {
+    record = bytes.encode(Record.delivery(delivery))
+    _ = wal.write(record) catch _ { return false }
+    room -= record.size
   }
 
   true

@@ -517,9 +517,12 @@ test "a redial replaces a connection that has stopped reading" with scenarios {
   })
 }
 
-// Sends each connection its bytes at the same moment, and returns what each got back.
+// Sends each connection its bytes at the same moment, and returns what each got back. One may be
+// held up until the other has stopped listening, so both listen again afterward.
 fn race(writes: [(Text, List<u8>)]) -> List<Text> {
-  simulate(only: [], () => tasks.map(writes, ((connection, bytes)) => send(connection, bytes)))
+  early =
+    simulate(only: [], () => tasks.map(writes, ((connection, bytes)) => send(connection, bytes)))
+  List.filled_by(writes.size, i => early[i] + receive(writes[i].0))
 }
 
 test "a fragment that races with a redial is stored once or not at all" with scenarios {

@@ -7,6 +7,7 @@ import server/listener { Connection }
 import server/waiters
 import ./fragments { Fragment, MessageId, MessageSize, Progress }
 import ./inbox { Label, MessageKey }
+import ./journal
 import ./schedule { Place, Session }
 import ./station { Admission, Station, Turn }
 
@@ -141,9 +142,9 @@ fn Site.serve(edit self, edit connection: Connection) {
 
 // Messages are never freed, so they have to leave what operators need to collect them, even if
 // every connected site uses all that it can.
-fn check_memory(site: Str) {
+fn check_memory(site: Str, leeway: Int = 0) {
   reserved = memory_for_operators + Station.connected_count_with(site) * memory_per_site
-  if not config.has_memory_for_growth(reserved) { fail listener.EndReason.full }
+  if not config.has_memory_for_growth(reserved - leeway) { fail listener.EndReason.full }
 }
 
 fn Site.key(self, id: MessageId) -> MessageKey { MessageKey { site: @session.site, id } }
@@ -248,7 +249,9 @@ fn Site.read_fragments(
     header = @read_while_answering(edit connection, fragments.header_size, edit unanswered)
     if header != fragment.header() { fail UnaskedInput {} }
     payload = @read_while_answering(edit connection, fragment.length, edit unanswered)
-    check_memory(@session.site)
+
+    // Buffers that the journal will soon free mustn't get a fragment turned away.
+    check_memory(@session.site, leeway: journal.working_memory())
     unanswered.push_back(@deliver(window, fragment, payload))
   }
 }
