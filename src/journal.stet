@@ -13,7 +13,10 @@ import ./inbox { Record }
 import ./station { Station }
 
 const retry_delay = 100ms
-const min_checkpoint_growth = 1 << 20
+const batch_saved = tasks.Notify.new()
+
+const min_waste = 1 << 20
+const record_overhead = 160  // with the longest name
 const max_startup_checkpoint_wait = 10s
 
 // Fragments are refused at 70% of the memory limit, but the last may grow the inbox's tables by an
@@ -26,12 +29,15 @@ const spare_pages = (3 << 20) / 4096
 pub fn run(folder: Path) {
   _lock = take_folder(folder)
   var log = load(folder)
-  log.set_checkpoint_size(min_checkpoint_growth)
+  log.set_checkpoint_size(1 << 50)  // That's left to `keep_compact`.
   with wal.Wal = edit log {
     tasks.cancel_when(
       () => {
-        finish_recovery(folder)
-        config.run_until_servers_exit(keep_saving)
+        check_recovered(folder)
+
+        // A crash may have cut a checkpoint short, and might do so in every run.
+        _ = tasks.within(max_startup_checkpoint_wait, () => compact(folder))
+        config.run_until_servers_exit(() => _ = tasks.all(keep_saving, () => keep_compact(folder)))
       },
       () => wal.run_writer(dump, record => bytes.try_decode<Record>(record) is not none),
     )
@@ -77,49 +83,17 @@ fn load(folder: Path) -> wal.Writer {
   }
 }
 
-fn finish_recovery(folder: Path) {
+fn check_recovered(folder: Path) {
   // After a crash, the last records that were loaded may not be durable until the log is copied.
   if not wal.wait_synced(wal.last_seq()) {
     fail refusal(folder, "the copy of the log that's needed after a crash can't be written")
   }
-
-  // A crash may have cut a checkpoint short. If that happened in every run, the log would never
-  // shrink.
-  tasks.limit_waits(max_startup_checkpoint_wait, () => {
-    while wal.is_checkpoint_due() and tasks.sleep(10ms) is :woke {}
-  })
 }
 
 // ## Saving
 
 // About how much memory saving borrows for its buffers.
 pub fn working_memory() -> Int { (runtime.read(:memory_limit) else (1 << 30)) / 64 }
-
-// Writes a checkpoint, which takes the place of all the records so far. It has one for each message
-// that's kept, so it leaves out those that were discarded.
-fn dump(checkpoint: wal.Checkpoint) -> Bool {
-  // Complete messages never change or move, so saving can go on between them.
-  early_count = Station.counts().complete
-  for i in 0..early_count {
-    checkpoint.put(bytes.encode(Station.complete_record(i)))
-    if not checkpoint.yield_now() { return false }
-  }
-
-  // Nothing waits from here on, and only this core changes the inbox, so the rest is of one moment.
-  counts = Station.counts()
-  written_count = wal.last_seq()
-  checkpoint.set_last_seq(written_count)
-  for i in early_count..counts.complete { checkpoint.put(bytes.encode(Station.complete_record(i))) }
-  for i in 0..counts.partial { checkpoint.put(bytes.encode(Station.partial_record(i))) }
-
-  // These are among the records that are being replaced, but haven't reached the inbox yet.
-  for number in counts.saved_deliveries + 1..=written_count {
-    delivery = Station.unsaved(number) else panic("a delivery is kept until it's confirmed")
-    checkpoint.put(bytes.encode(Record.delivery(delivery)))
-  }
-
-  true
-}
 
 // Nothing is given up on: whatever the disk refuses is tried again until it's saved.
 fn keep_saving() {
@@ -135,6 +109,7 @@ fn save_batch() -> Bool {
   written_count = wal.last_seq()
   if not wal.wait_synced(written_count) { return false }
   while Station.confirm_next(written_count) is some(saved) { log_outcome(saved) }
+  batch_saved.wake_all()
 
   is_written
 }
@@ -164,4 +139,54 @@ fn log_outcome(saved: station.Saved) {
     :corrupt => logging.warn("message discarded for a wrong checksum", fields)
     :unexpected => panic("the station only accepts a message's next fragment")
   }
+}
+
+// ## Keeping the folder small
+
+fn keep_compact(folder: Path) {
+  var allowed_size = 0
+  while batch_saved.wait_until(() => log_size(folder) > allowed_size) {
+    allowed_size = compact(folder)
+  }
+}
+
+// Rewrites the log if over half of it is waste, and returns the size at which to look again. Left
+// to itself it would be rewritten whenever it doubled, which delays replies and takes memory.
+fn compact(folder: Path) -> Int {
+  counts = Station.counts()
+  kept_size = Station.kept_bytes() + (counts.complete + counts.partial) * record_overhead
+  allowed_size = 2 * kept_size + min_waste
+  if log_size(folder) <= allowed_size or wal.checkpoint_now() { return allowed_size }
+  log_size(folder) + min_waste
+}
+
+// If the disk can't say, it can't take a checkpoint either.
+fn log_size(folder: Path) -> Int {
+  [0, 1].sum(half => (io.stat("{folder}/messages.{half}") catch _ { none })?.size else 0)
+}
+
+// Writes a checkpoint, which takes the place of all the records so far. It has one for each message
+// that's kept, so it leaves out those that were discarded.
+fn dump(checkpoint: wal.Checkpoint) -> Bool {
+  // Complete messages never change or move, so saving can go on between them.
+  early_count = Station.counts().complete
+  for i in 0..early_count {
+    checkpoint.put(bytes.encode(Station.complete_record(i)))
+    if not checkpoint.yield_now() { return false }
+  }
+
+  // Nothing waits from here on, and only this core changes the inbox, so the rest is of one moment.
+  counts = Station.counts()
+  written_count = wal.last_seq()
+  checkpoint.set_last_seq(written_count)
+  for i in early_count..counts.complete { checkpoint.put(bytes.encode(Station.complete_record(i))) }
+  for i in 0..counts.partial { checkpoint.put(bytes.encode(Station.partial_record(i))) }
+
+  // These are among the records that are being replaced, but haven't reached the inbox yet.
+  for number in counts.saved_deliveries + 1..=written_count {
+    delivery = Station.unsaved(number) else panic("a delivery is kept until it's confirmed")
+    checkpoint.put(bytes.encode(Record.delivery(delivery)))
+  }
+
+  true
 }

@@ -315,7 +315,7 @@ test "the folder doesn't grow with discarded messages or restarts, and keeps the
       expect send_and_listen("ridge", "", 1s).count("CORRUPT") == 10
       restart(stop)
       expect operate(views) == kept
-      expect 0 < folder_size() < 1500 << 10
+      expect 0 < folder_size() < 1200 << 10
     }
 
     close("saddle")
@@ -326,16 +326,20 @@ test "the folder doesn't grow with discarded messages or restarts, and keeps the
 }
 
 test "messages that are being saved as the log is rewritten are kept, once each and in order" {
-  // The longer runs have a checkpoint that's large enough to pause for the disk.
-  (site_count, sync_time) = each((5, 10ms), (5, 300ms), (5, 1s), (20, 1s), (24, 700ms))
+  sync_time = each(10ms, 300ms, 700ms, 1s)
   with_server(() => {
+    // The checkpoint is large enough to pause for the disk, and more messages come meanwhile.
+    sites = List.filled_by(18, i => "site-{i}")
+    for i in 0..10 { send_large_messages(sites[i], 10 * i) }
+    for i in 0..11 { send_large_messages("garbler-{i}", 0, is_garbled: true) }
     set_disk_fault(:slow(sync_time))
-    sites = List.filled_by(site_count, i => "site-{i}")
-    for i, site in sites { send_large_messages(site, 10 * i) }
+    send_large_messages("garbler", 0, is_garbled: true)
+    for i in 10..18 { send_large_messages(sites[i], 10 * i) }
     wait(20s)
+    expect folder_size() < 12_000_000
     for site in sites { expect receive(site).count("COMPLETE") == 10 }
     listing = operate("MESSAGES")
-    lines = List.filled_by(10 * site_count, id => "{id + 1} {sites[id / 10]} {id} size=60000\n")
+    lines = List.filled_by(180, id => "{id + 1} {sites[id / 10]} {id} size=60000\n")
     expect untimed(listing) == "OK {lines.size}\n{lines.join("")}"
 
     set_disk_fault(:ok)

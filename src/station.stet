@@ -25,6 +25,7 @@ pub locked port Station = State {
   confirm_next,
   restore,
   counts,
+  kept_bytes,
   complete_record,
   partial_record,
   queue,
@@ -349,6 +350,13 @@ pub fn State.counts(self) -> Counts {
     partial: @inbox.partial.size,
     saved_deliveries: @saved_count,
   }
+}
+
+pub fn State.kept_bytes(self) -> Int {
+  var total = 0
+  for _, message in @inbox.complete { total += message.bytes.size }
+  for _, message in @inbox.partial { total += message.bytes.size }
+  total
 }
 
 // The complete message at that position, as if it had come in one fragment.
