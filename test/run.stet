@@ -1,25 +1,20 @@
 // Tries the built server on real sockets, with the largest sizes, with many sites, with redials,
 // and with too little memory.
-// PROGRAM is its path, and PORT and the next port are free.
-import crc
-import exec
-import io
 import net
-import random
-import settings
 import tasks
 import time
-import server/listener { Connection }
+import ./support/harness {
+  Client, dial, ensure, ensure_arrived, fill_window, free_port, largest_budget, largest_message,
+  noise, sign_on, use_window, with_server,
+}
 
-const largest_message = 65_535
-const largest_budget = 1_000_000
 const bulk_name: Text = "bulk".pad_end(64, 'k')
 
 fn main() {
-  port = settings.port("PORT") else panic("PORT isn't set")
+  port = free_port()
   with_server(port, "1G", (edit operator) => {
     send_the_most_at_once(port, edit operator)
-    send_a_byte_at_a_time(port, edit operator)
+    send_in_two_halves(port, edit operator)
     queue_many_sites(port, edit operator)
     flood_and_hang_up(port, edit operator)
     redial_without_a_pause(port)
@@ -50,121 +45,6 @@ fn main() {
   }
 }
 
-fn with_server<E>(port: net.Port, memory_limit: Setting, work: fn(edit Client) fails E) {
-  program = Env.get("PROGRAM") else panic("PROGRAM isn't set")
-  arguments: List<Text> = [
-    "--listen",
-    "127.0.0.1:{port}",
-    "--control",
-    "127.0.0.1:{port + 1}",
-    "--data",
-    "data",
-  ]
-  start = exec.Start {
-    output: :pipe,
-    settings: [exec.EnvVar { name: "STET_MEMORY", value: memory_limit }],
-  }
-
-  :started(server) =
-    exec.start(exec.any_program(program, arguments), start) else panic("the server didn't start")
-  var ready = List<u8>()
-  while not (ready.contains("for operators") and ready.contains("for sites")) {
-    ready.extend(Exec.stream(server, :output)?.next() else panic("the server didn't start"))
-  }
-
-  var operator = dial(port + 1)
-  work(edit operator)
-
-  if exec.stop(server, :term, 10s) is not :exited(0) { panic("the server didn't stop cleanly") }
-  io.remove_tree("data")
-}
-
-type Client { socket: net.Conn, connection: Connection }
-
-fn dial(port: net.Port) -> Client {
-  socket = net.connect("127.0.0.1", port)
-  connection = listener.wrap_outgoing(socket.id(), 30s)
-  Client { socket, connection }
-}
-
-fn Client.line(edit self) -> Text { @connection.read_line(256).utf8_lossy() }
-
-fn Client.ask(edit self, command: Str) -> Text {
-  @connection.send("{command}\n")
-  @line()
-}
-
-fn Client.list(edit self, command: Str) -> List<Text> {
-  count = numbers_in(@ask(command))[0]
-  List.filled_by(count, _ => @line())
-}
-
-fn numbers_in(line: Str) -> List<Int> { line.words().filter_map(word => word.to_int()) }
-
-fn ensure(got: Str, wanted: Str) {
-  if got != wanted {
-    Log.line("wanted {wanted}, but got {got}")
-    panic("a wrong reply")
-  }
-}
-
-// Connects a site and offers its messages. A message's id is its index.
-fn sign_on(port: net.Port, name: Str, messages: [List<u8>]) -> Client {
-  var site = dial(port)
-  ensure(site.ask("SITE {name}"), "OK")
-  for id, bytes in messages { site.offer(id, bytes) }
-
-  site
-}
-
-fn Client.offer(edit self, id: Int, bytes: [u8], reply: Str = "OK 0") {
-  ensure(@ask_offer(id, bytes), reply)
-}
-
-fn Client.ask_offer(edit self, id: Int, bytes: [u8]) -> Text {
-  @ask("OFFER {id} {bytes.size} {Int(crc.crc32(0, bytes)).hex(8)}")
-}
-
-// Opens a window, which `site` has to get, and returns how many messages it completed.
-fn use_window(edit site: Client, edit operator: Client, messages: [List<u8>], budget: Int) -> Int {
-  count = fill_window(edit site, edit operator, messages, budget)
-  List.filled_by(count, _ => site.line()).count(reply => reply.starts_with("COMPLETE "))
-}
-
-// Opens a window, sends the fragments that `site` is asked for, and returns how many there were.
-fn fill_window(edit site: Client, edit operator: Client, messages: [List<u8>], budget: Int) -> Int {
-  window = numbers_in(operator.ask("TRAIL {budget} 60000"))[0]
-  announcement = site.line()
-  count = numbers_in(announcement)[2]
-  ensure(announcement, "WINDOW {window} {budget} {count}")
-
-  var burst = List<u8>()
-  for _ in 0..count {
-    [id, number, offset, length] = numbers_in(site.line()) else panic("not a SEND line")
-    burst.put_be32(u32(id))
-    burst.put_be16(u16(number))
-    burst.put_be16(u16(length))
-    burst.extend(messages[id][offset..offset + length])
-  }
-
-  if burst.size > budget { panic("the fragments overrun the window") }
-  site.connection.send(burst)
-  count
-}
-
-fn ensure_arrived(edit operator: Client, name: Str, messages: [List<u8>]) {
-  for id, bytes in messages {
-    ensure(operator.ask("READ {name} {id}"), "OK {bytes.size}")
-    if operator.connection.read_exact(bytes.size) != bytes { panic("a message was changed") }
-    ensure(operator.line(), "")
-  }
-}
-
-fn noise(seed: Int, size: Int) -> List<u8> {
-  var rng = random.new(u64(seed))
-  List.filled_by(size, _ => u8(rng.below(256)))
-}
-
 fn send_the_most_at_once(port: net.Port, edit operator: Client) {
   messages = List.filled_by(1000, seed => noise(seed, largest_message))
   var site = sign_on(port, "bulk", messages), completed = 0
@@ -177,13 +57,13 @@ fn send_the_most_at_once(port: net.Port, edit operator: Client) {
   ensure_arrived(edit operator, "bulk", messages)
 }
 
-fn send_a_byte_at_a_time(port: net.Port, edit operator: Client) {
+// slow/byte_at_a_time.stet sends it through the smallest windows instead.
+fn send_in_two_halves(port: net.Port, edit operator: Client) {
   messages: List<List<u8>> = [noise(1, largest_message)]
   var site = sign_on(port, "faint", messages)
-  for number in 1..=largest_message {
+  for _ in 0..2 {
     ensure(site.ask("QUEUE"), "QUEUED 1")
-    completed = use_window(edit site, edit operator, messages, 9)
-    if (completed == 1) != (number == largest_message) { panic("completed at the wrong time") }
+    _ = use_window(edit site, edit operator, messages, 8 + 32_768)
   }
 
   ensure_arrived(edit operator, "faint", messages)
@@ -235,8 +115,8 @@ fn ensure_prompt(since: MonotonicTime) {
 }
 
 // Waits until the master has closed the whole connection, and not just its own sending side.
-fn Client.ensure_cut_off(self, since: MonotonicTime) {
-  while Net.write_some(@socket, "x") is not :closed {
+fn ensure_cut_off(client: Client, since: MonotonicTime) {
+  while Net.write_some(client.socket, "x") is not :closed {
     ensure_prompt(since)
     if tasks.sleep(10ms) is not :woke { panic("the test was canceled") }
   }
@@ -296,7 +176,7 @@ fn replace_in_the_largest_window(port: net.Port, edit operator: Client) {
     completed += 1
   }
 
-  earlier.ensure_cut_off(since)
+  ensure_cut_off(earlier, since)
 
   // The next fragments count too, if they were still being saved.
   while completed < messages.size and site.ask_offer(completed, messages[completed]) == "HAVE" {
