@@ -4,11 +4,9 @@ import net
 import tasks
 import time
 import ./support/harness {
-  Client, dial, ensure, ensure_arrived, fill_window, free_port, largest_budget, largest_message,
-  noise, sign_on, use_window, with_server,
+  Client, bulk_name, dial, ensure, ensure_arrived, fill_memory, fill_window, free_port,
+  largest_budget, largest_message, noise, sign_on, use_window, with_server,
 }
-
-const bulk_name: Text = "bulk".pad_end(64, 'k')
 
 fn main() {
   port = free_port()
@@ -261,25 +259,6 @@ fn ensure_partial_pages(edit operator: Client, count: Int) {
 
     ensure(page.join(","), wanted.join(","))
   }
-}
-
-// Sends messages that are all of one size until ERR full, and returns how many were completed.
-fn fill_memory(port: net.Port, edit operator: Client, messages: [List<u8>]) -> Int {
-  batch_size = min(1000, largest_budget / (8 + messages[0].size))
-  var site = sign_on(port, bulk_name, [])
-  for id in 0..messages.size {
-    if id % batch_size == 0 {
-      for next in id..id + batch_size { site.offer(next, messages[next]) }
-      ensure(site.ask("QUEUE"), "QUEUED 1")
-      _ = fill_window(edit site, edit operator, messages, largest_budget)
-    }
-
-    reply = site.line()
-    if reply == "ERR full" { return id }
-    ensure(reply, "COMPLETE {id}")
-  }
-
-  panic("the memory never filled")
 }
 
 // The replies that come before ERR full aren't lost, and just those messages are complete.

@@ -10,6 +10,7 @@ import server/listener { Connection }
 
 pub const largest_message = 65_535
 pub const largest_budget = 1_000_000
+pub const bulk_name: Text = "bulk".pad_end(64, 'k')
 
 pub fn free_port() -> net.Port { settings.port("PORT") else panic("PORT isn't set") }
 
@@ -122,16 +123,38 @@ pub fn fill_window(
 
   var burst = List<u8>()
   for _ in 0..count {
-    [id, number, offset, length] = numbers_in(site.line()) else panic("not a SEND line")
-    burst.put_be32(u32(id))
-    burst.put_be16(u16(number))
-    burst.put_be16(u16(length))
-    burst.extend(messages[id][offset..offset + length])
+    burst.extend(fragment_for(numbers_in(site.line()), messages))
   }
 
   if burst.size > budget { panic("the fragments overrun the window") }
   site.connection.send(burst)
   count
+}
+
+// The fragment that a SEND line with these numbers asks for.
+pub fn fragment_for(send: [Int], messages: [List<u8>]) -> List<u8> {
+  [id, number, offset, length] = send else panic("not a SEND line")
+  payload = messages[id][offset..offset + length]
+  concat([u32(id).be_bytes(), u16(number).be_bytes(), u16(length).be_bytes(), payload])
+}
+
+// Sends messages that are all of one size until ERR full, and returns how many were completed.
+pub fn fill_memory(port: net.Port, edit operator: Client, messages: [List<u8>]) -> Int {
+  batch_size = min(1000, largest_budget / (8 + messages[0].size))
+  var site = sign_on(port, bulk_name, [])
+  for id in 0..messages.size {
+    if id % batch_size == 0 {
+      for next in id..id + batch_size { site.offer(next, messages[next]) }
+      ensure(site.ask("QUEUE"), "QUEUED 1")
+      _ = fill_window(edit site, edit operator, messages, largest_budget)
+    }
+
+    reply = site.line()
+    if reply == "ERR full" { return id }
+    ensure(reply, "COMPLETE {id}")
+  }
+
+  panic("the memory never filled")
 }
 
 pub fn ensure_arrived(edit operator: Client, name: Str, messages: [List<u8>]) {
