@@ -1,0 +1,107 @@
+// Runs the built server under strace, which delays its calls on the disk. A scene can't show this,
+// since there a call that blocks one core blocks them all.
+import exec
+import io
+import net
+import settings
+import tasks
+import ./support/harness {
+  Client, arguments, dial, ensure, fragment_for, free_port, noise, numbers_in, program, sign_on,
+  start_until_ready, stop_server, with_memory,
+}
+
+fn main() {
+  if not can_trace() {
+    return io.save(settings.path("SKIP_FILE") else panic("SKIP_FILE isn't set"), "strace can't run")
+  }
+
+  port = free_port()
+  with_delays(port, "fsync,fdatasync", "delay_enter=200ms", (edit operator) => {
+    send_a_thousand_at_once(port, edit operator)
+    keep_time_through_a_rewrite(port, edit operator)
+  })
+
+  // strace counts each thread's calls, and the journal's core makes five of these as it starts.
+  with_delays(port, "pwrite64", "delay_enter=11s:when=6", (edit operator) => {
+    outlast_a_hung_write(port, edit operator)
+  })
+}
+
+fn can_trace() -> Bool {
+  outcome = exec.run("strace -o /dev/null true", timeout: 10s) catch _ { return false }
+  outcome.status is :exited(0)
+}
+
+fn with_delays<E>(port: net.Port, calls: Str, delay: Str, work: fn(edit Client) fails E) {
+  // With -D, the child is the server itself, and so it gets the signal to stop.
+  tracing: List<Text> = ["-D", "-f", "--seccomp-bpf", "-o", "/dev/null", "-e", "trace={calls}"]
+  words = tracing + ["-e", "inject={calls}:{delay}", "{program()}"] + arguments(port)
+  server = start_until_ready(exec.any_program("strace", words), with_memory("1G"))
+  var operator = dial(port + 1)
+  work(edit operator)
+  stop_server(server)
+  io.remove_tree("data")
+}
+
+// Opens a window for the site at the front, which sends all of its fragments at once.
+fn send_burst(edit site: Client, edit operator: Client, messages: [List<u8>], trail: Str) {
+  _ = operator.ask("TRAIL {trail}")
+  sends = List.filled_by(numbers_in(site.line())[2], _ => numbers_in(site.line()))
+  site.connection.send(sends.flat_map(send => fragment_for(send, messages)))
+}
+
+fn ensure_brief(since: MonotonicTime, limit: Duration) {
+  if Clock.monotonic() - since > limit { panic("something waited too long for the disk") }
+}
+
+fn send_a_thousand_at_once(port: net.Port, edit operator: Client) {
+  messages = List.filled_by(1000, seed => noise(seed, 100))
+  var ridge = sign_on(port, "ridge", messages), peak = sign_on(port, "peak", [noise(0, 9)])
+  ensure(ridge.ask("QUEUE"), "QUEUED 1")
+  ensure(peak.ask("QUEUE"), "QUEUED 2")
+  send_burst(edit ridge, edit operator, messages, "108000 1000")
+  send_burst(edit peak, edit operator, [noise(0, 9)], "64 100")
+  for id in 0..1000 { ensure(ridge.line(), "COMPLETE {id}") }
+  ensure(peak.line(), "COMPLETE 0")
+}
+
+// A rewrite ends with several blocking syncs in a row.
+fn keep_time_through_a_rewrite(port: net.Port, edit operator: Client) {
+  var garbler = sign_on(port, "garbler", List.filled(15, noise(1, 65_000)))
+  ensure(garbler.ask("QUEUE"), "QUEUED 1")
+  send_burst(edit garbler, edit operator, List.filled(15, noise(2, 65_000)), "1000000 60000")
+  var sites = List<Client>()
+  for i in 0..40 {
+    since = Clock.monotonic()
+    var site = sign_on(port, "site-{i}", [noise(1, 65_000)])
+    ensure(site.ask("QUEUE"), "QUEUED 1")
+    send_burst(edit site, edit operator, [noise(2, 65_000)], "1000000 500")
+    ensure_brief(since, 500ms)
+    sites.push(site)
+    _ = tasks.sleep(100ms)
+  }
+
+  for edit site in sites { ensure(site.line(), "CORRUPT 0") }
+  if io.list("data").sum(entry => entry.stat.size) > 3_500_000 { panic("there was no rewrite") }
+}
+
+fn outlast_a_hung_write(port: net.Port, edit operator: Client) {
+  messages: List<List<u8>> = [noise(3, 9)]
+  since = Clock.monotonic()
+  var sites = ["ridge", "peak"].map(name => sign_on(port, name, messages))
+  for edit site in sites {
+    ensure(site.ask("QUEUE"), "QUEUED 1")
+    send_burst(edit site, edit operator, messages, "64 500")
+    _ = tasks.sleep(200ms)
+  }
+
+  ensure(operator.ask("MESSAGES"), "OK 0")
+  ensure_brief(since, 2s)
+  for edit site in sites { ensure(site.line(), "ERR disk") }
+  ensure_brief(since, 10s)
+
+  for name in ["ridge", "peak"] {
+    var site = sign_on(port, name, [])
+    site.offer(0, messages[0], "HAVE")
+  }
+}
