@@ -2,7 +2,8 @@
 import runtime
 import tasks
 import server/scenarios {
-  checkpoint, close, connect_to, consistently, send_sigterm, wait, write_bytes,
+  checkpoint, close, connect_to, consistently, kill, power_loss, send_sigterm, start, wait,
+  write_bytes,
 }
 import ./model { Model, Ridge, reading }
 import ./scenes {
@@ -770,6 +771,7 @@ type Action =
   | hang_up(Ridge)
   | redial(Ridge)
   | silence
+  | restart(is_power_cut: Bool)
 
 // Most of these are what a working network does, so that messages get somewhere.
 data Round { queues: Ridge, budget: SmallBudget, transmits: [Ridge; 3], other: Action }
@@ -821,6 +823,18 @@ fn act(edit master: Model, action: Action) -> (Ridge, List<u8>)? {
       }
 
       master.fall_silent()
+    }
+    :restart(is_power_cut) => {
+      if is_power_cut { power_loss() } else { kill() }
+      start([])
+      for ridge in Ridge.all {
+        if master.links[Int(ridge)].is_connected { close(master.connection(ridge)) }
+      }
+
+      _ = receive("operator")  // It may not have connected yet.
+      close("operator")
+      connect_to("operator", 9000)
+      master.restart()
     }
   }
 

@@ -85,6 +85,12 @@ pub fn Model.fall_silent(edit self) {
   }
 }
 
+// The master is stopped and started again. Only the messages are left.
+pub fn Model.restart(edit self) {
+  for ridge in Ridge.all { @hang_up(ridge) }
+  @trails = []
+}
+
 fn Model.hand_out_windows(edit self) {
   for at in 0..@trails.size {
     if @trails[at].is_open and @trails[at].ridge is none and not @queue.is_empty() {

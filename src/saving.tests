@@ -276,6 +276,65 @@ test "a failure that soon passes costs a site nothing but time" {
   })
 }
 
+// ## Any fault
+
+// The site offers `depth=142` on a new connection, and sends whatever is missing. Returns the reply
+// to its offer.
+fn finish_reading(site: Str) -> Text {
+  connection = "{site}-again"
+  expect send(connection, "SITE {site}\n") == "OK\n"
+  reply = write_bytes(connection, reading_offer, 10s).bytes().utf8_lossy()
+  if reply == "HAVE\n" { return reply }
+
+  (number, rest) = if reply == "OK 6\n" { (u16(2), "142") } else { (u16(1), "depth=142") }
+  expect operate("TRAIL 64 2000").starts_with("OK ")
+  expect send(connection, "QUEUE\n").starts_with("QUEUED 1\nWINDOW ")
+  expect write_bytes(connection, fragment(1, number, rest), 10s).bytes() == "COMPLETE 1\n"
+  reply
+}
+
+test "whatever fails, nothing that a site or an operator was told is taken back" {
+  set_time_limit(120s)
+  is_rewrite_due = each(false, true)
+  with_server(() => {
+    first = "1 saddle 1 size=2 at={complete("saddle", "ok")}\n"
+    if is_rewrite_due {
+      // This waste falls short of a rewrite by less than col's message, which is garbled too.
+      send_large_messages("garbler", 0, is_garbled: true)
+      send_large_messages("garbler-again", 0, is_garbled: true, count: 7)
+      wait(1s)
+    }
+
+    give_window("ridge", "depth=142", 64)
+    give_window("peak", "depth=142", 14)
+    give_window("col", large_message(0), 100_000)
+    writes: List<(Text, List<u8>)> = [
+      ("ridge", fragment(1, 1, "depth=142")),
+      ("peak", fragment(1, 1, "depth=")),
+      ("col", fragment(1, 1, large_message(1))),
+    ]
+
+    expect (folder_size() > 900_000) == is_rewrite_due
+    (told, listing) = simulate(() => {
+      replies = tasks.map(writes, ((site, bytes)) => send(site, bytes))
+      (replies, operate("MESSAGES 1"))
+    })
+
+    close("operator")
+    connect_to("operator", 9000)
+    ridge_offer = finish_reading("ridge")
+    expect ridge_offer == "HAVE\n" or (ridge_offer == "OK 0\n" and told[0] != "COMPLETE 1\n")
+    peak_offer = finish_reading("peak")
+    expect peak_offer == "OK 6\n" or (peak_offer == "OK 0\n" and told[1] != "STORED 1 1\n")
+
+    restart(:power_cut)
+    all = operate("MESSAGES")
+    expect untimed(all) == "OK 3\n1 saddle 1 size=2\n2 ridge 1 size=9\n3 peak 1 size=9\n"
+    expect all.contains(first) and all.contains(listing.cut('\n').1 else "")
+    expect operate("PARTIAL\nREAD ridge 1\nREAD peak 1") == "OK 0\n" + "OK 9\ndepth=142\n".repeat(2)
+  })
+}
+
 // ## The folder's size
 
 fn saved_files() -> List<List<u8>?> {
@@ -286,9 +345,9 @@ fn folder_size() -> Int { saved_files().sum(file => file?.size else 0) }
 
 fn large_message(id: Int) -> Text { id.zero_pad(10).repeat(6000) }
 
-// Sends 600 KB, as ten messages from `first_id` on, and doesn't wait for the replies.
-fn send_large_messages(site: Str, first_id: Int, is_garbled: Bool = false) {
-  ids = List.filled_by(10, i => first_id + i)
+// Sends messages of 60 KB, from `first_id` on, and doesn't wait for the replies.
+fn send_large_messages(site: Str, first_id: Int, is_garbled: Bool = false, count: Int = 10) {
+  ids = List.filled_by(count, i => first_id + i)
   offers = ids.map(id => offer(id, large_message(id))).join("")
 
   // A scene runs both cores as one, so there the blocking syncs of a checkpoint do hold these up.
