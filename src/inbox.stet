@@ -104,6 +104,8 @@ pub fn Inbox.make_room(edit self, key: MessageKey, length: Size) {
 
 // What became of a message's latest fragment.
 pub fn Inbox.outcome(self, key: MessageKey) -> Arrival {
+  claim (result is :completed) == @complete.has(key)
+
   if @complete.has(key) { :completed } else if @partial.has(key) { :stored } else { :corrupt }
 }
 

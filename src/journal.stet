@@ -104,6 +104,15 @@ fn keep_saving() {
 
 // Saves a batch of what has arrived, with one sync. Returns false if the disk refused any of it.
 fn save_batch() -> Bool {
+  // Saved first, told after: a delivery reaches the inbox only once the log says that it's durable.
+  claim before Station.confirm_next(count) {
+    last wal.wait_synced(synced) returned true and count == synced
+  }
+
+  claim before log_outcome(logged) {
+    last Station.confirm_next returned some(saved) and logged == saved
+  }
+
   // A batch whose sync has failed is still held, so it's waited for again before it's added to.
   is_written = wal.last_seq() > Station.counts().saved_deliveries or write_batch()
   written_count = wal.last_seq()
@@ -117,6 +126,14 @@ fn save_batch() -> Bool {
 // The log numbers its records from 1, as the station does its deliveries, so the log's last number
 // says which is next.
 fn write_batch() -> Bool {
+  // Each record is the delivery that has its number, and reads back as just that.
+  claim before wal.write(record) {
+    last wal.last_seq returned last_number
+      and last Station.unsaved(number) returned some(delivery)
+      and number == last_number + 1
+      and bytes.try_decode<Record>(record) == Record.delivery(delivery)
+  }
+
   // The log keeps a copy of a batch until it's synced, and a backlog may have filled the memory.
   var room = working_memory() / 2
   while room > 0 and Station.unsaved(wal.last_seq() + 1) is some(delivery) {

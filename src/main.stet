@@ -8,6 +8,7 @@ import net
 import tasks
 import server/config
 import server/listener
+import server/wal
 import ./control
 import ./journal
 import ./site
@@ -16,6 +17,11 @@ import ./station { Station }
 // Nothing goes around the claims on a site's turn.
 claim never uses Station.take_window except [site.Site.take_turn]
 claim never uses Station.receive except [site.Site.take_turn]
+
+// Nor around those on saving: the inbox gets only what the log has synced or replayed.
+claim never uses Station.confirm_next except [journal.save_batch]
+claim never uses Station.restore except [journal.load]
+claim never uses wal.write except [journal.write_batch]
 
 data Options {
   listen: net.Address,   // where sites connect

@@ -67,6 +67,18 @@ pub type State {
   claim every method { @inbox.keeps_complete_of(old @inbox) }
   claim every method except [confirm_next, restore] { identical(@inbox, old @inbox) }
 
+  // Each fragment in the backlog is the next of its message, and the only one there. So whatever is
+  // written to the log can be replayed.
+  claim every i, delivery in @backlog {
+    @saving.has(delivery.key)
+      and @inbox.expects(delivery.key, delivery.label, delivery.number, delivery.payload.size)
+      and every j in 0..i { @backlog[j].key != delivery.key }
+  }
+
+  // It stays there, under the same number, until it's saved.
+  claim every method except [receive, confirm_next] { @backlog == old @backlog }
+  claim every method except [confirm_next] { @saved_count == old @saved_count }
+
 pub fn new() -> State { State {} }
 
 // ## Taking turns
@@ -227,6 +239,10 @@ fn State.wake_front(edit self, now: MonotonicTime) {
 
 // Returns none while one of the message's fragments is being saved.
 pub fn State.status(self, key: MessageKey, label: Label) -> inbox.Status? {
+  claim if result is not none {
+    every delivery in @backlog { delivery.key != key }
+  }
+
   if @is_saving(key) { none } else { @inbox.status(key, label) }
 }
 
@@ -297,6 +313,10 @@ pub fn State.receive(
 
 // What became of the message's latest fragment, or none while that's being saved.
 pub fn State.outcome(self, key: MessageKey) -> inbox.Arrival? {
+  claim if result is some(arrival) {
+    arrival == @inbox.outcome(key) and every delivery in @backlog { delivery.key != key }
+  }
+
   if @is_saving(key) { none } else { @inbox.outcome(key) }
 }
 
@@ -316,6 +336,9 @@ pub fn State.has_unsaved(self) -> Bool { not @backlog.is_empty() }
 
 // Deliveries are numbered from 1 in each run. Returns none unless that one is in the backlog.
 pub fn State.unsaved(self, number: Int) -> Delivery? {
+  claim (result is not none) == (@saved_count < number <= @saved_count + @backlog.size)
+  claim if result is some(delivery) { delivery == @backlog[number - @saved_count - 1] }
+
   if number <= @saved_count { none } else { @backlog.get(number - @saved_count - 1) }
 }
 
@@ -323,9 +346,40 @@ pub data Saved { key: MessageKey, size: Size, fragment_count: Int, arrival: inbo
 
 // Moves the oldest delivery to the inbox, if it's among the first `durable_count` of this run.
 pub fn State.confirm_next(edit self, durable_count: Int) -> Saved? {
+  // Just the deliveries that are durable reach the inbox, in order.
+  claim (result is not none) == (old @saved_count < durable_count and old @backlog.size > 0)
+  claim if result is none { identical(self, old self) }
+  claim if result is not none {
+    @saved_count == old @saved_count + 1
+      and @backlog.size == old @backlog.size - 1
+      and every i, delivery in @backlog { delivery == (old @backlog)[i + 1] }
+  }
+
+  // The inbox gets that fragment, once, and accepts it. Its answer is passed on, and is what the
+  // site will find.
+  claim Inbox.add.calls.size <= 1
+  claim if result is some(saved) {
+    oldest = (old @backlog)[0]
+    last Inbox.add(_, key, label, number, payload, at) returned answer
+      and (key, label, number, at) == (oldest.key, oldest.label, oldest.number, oldest.at)
+      and payload == oldest.payload
+      and answer is not :unexpected
+      and (saved.key, saved.arrival) == (key, answer)
+      and @outcome(key) == answer
+  }
+
+  // A message is reported complete just when it enters the station's list of complete messages.
+  claim if result is some(saved) {
+    (saved.arrival is :completed)
+      == (@inbox.complete.has(saved.key) and not (old @inbox).complete.has(saved.key))
+  }
+
   if @saved_count >= durable_count { return none }
   Delivery { key, label, number, payload, at } = try @backlog.pop_front()
+  prove key == (old @backlog)[0].key
+  prove every i, delivery in @backlog { delivery == (old @backlog)[i + 1] and delivery.key != key }
   @saving.swap_remove(key)
+  prove every delivery in @backlog { @saving.has(delivery.key) }
   @saved_count += 1
   arrival = @inbox.add(key, label, number, payload, at)
   save_signal(key.site).wake_all()
@@ -334,6 +388,15 @@ pub fn State.confirm_next(edit self, durable_count: Int) -> Saved? {
 
 // Replays what an earlier run saved. Returns false if it doesn't follow on from the records before.
 pub fn State.restore(edit self, take record: Record) -> Bool {
+  // A delivery has the same effect as it had when it was first saved.
+  claim Inbox.add.calls.size <= 1
+  claim if result and old record is :delivery(saved) {
+    last Inbox.add(_, key, label, number, payload, at) returned answer
+      and (key, label, number, at) == (saved.key, saved.label, saved.number, saved.at)
+      and payload == saved.payload
+      and answer is not :unexpected
+  }
+
   if not @backlog.is_empty() { return false }
   match take record {
     :delivery(Delivery { key, label, number, payload, at }) =>
