@@ -129,8 +129,8 @@ fn Site.serve(edit self, edit connection: Connection) {
     command = parse_command(line) else return connection.send("ERR bad\n")
     match command {
       :offer(offer) => {
-        @wait_to_offer(edit connection, offer.id)
-        connection.send(@offer(offer))
+        status = @saved_status(edit connection, offer)
+        connection.send(@offer(offer, status))
       }
       :queue if @pending.is_empty() => connection.send("ERR empty\n")
       :queue => @take_turn(edit connection) catch UnaskedInput(_) {
@@ -150,16 +150,17 @@ fn check_memory(site: Str, leeway: Int = 0) {
 fn Site.key(self, id: MessageId) -> MessageKey { MessageKey { site: @session.site, id } }
 
 // The site's previous connection may have left a fragment of this message that isn't saved yet.
-fn Site.wait_to_offer(edit self, edit connection: Connection, id: MessageId) {
-  if not Station.is_saving(@key(id)) { return }
-  due_by = Clock.monotonic() + @offer_wait_left
-  @wait_for_save(edit connection, id, due_by)
-  @offer_wait_left = due_by - Clock.monotonic()
+fn Site.saved_status(edit self, edit connection: Connection, offer: Offer) -> inbox.Status {
+  loop {
+    if Station.status(@key(offer.id), offer.label) is some(status) { return status }
+    due_by = Clock.monotonic() + @offer_wait_left
+    @wait_for_save(edit connection, offer.id, due_by)
+    @offer_wait_left = due_by - Clock.monotonic()
+  }
 }
 
 // Returns the reply.
-fn Site.offer(edit self, offer: Offer) -> Text {
-  status = Station.status(@key(offer.id), offer.label) else panic("an offer waits for any save")
+fn Site.offer(edit self, offer: Offer, status: inbox.Status) -> Text {
   progress = match status {
     :complete => return "HAVE\n"
     :conflict => return "ERR conflict\n"
