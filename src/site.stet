@@ -18,6 +18,7 @@ const max_save_wait = 8s  // ERR disk has to come within ten seconds.
 const never_woken = tasks.Notify.new()
 
 pub const memory_per_site = 256 << 10  // its pending messages, and the largest fragment
+const memory_per_entry = 128           // what an unsaved fragment may yet add to the inbox's tables
 const memory_for_operators = 2 << 20   // enough to build the longest replies
 
 // A name is shown to operators, so it mustn't be able to pass for anything else.
@@ -143,7 +144,9 @@ fn Site.serve(edit self, edit connection: Connection) {
 // Messages are never freed, so they have to leave what operators need to collect them, even if
 // every connected site uses all that it can.
 fn check_memory(site: Str, leeway: Int = 0) {
-  reserved = memory_for_operators + Station.connected_count_with(site) * memory_per_site
+  reserved = memory_for_operators
+    + Station.connected_count_with(site) * memory_per_site
+    + Station.counts().unsaved * memory_per_entry
   if not config.has_memory_for_growth(reserved - leeway) { fail listener.EndReason.full }
 }
 

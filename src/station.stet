@@ -380,6 +380,7 @@ pub fn State.confirm_next(edit self, durable_count: Int) -> Saved? {
   prove every i, delivery in @backlog { delivery == (old @backlog)[i + 1] and delivery.key != key }
   @saving.swap_remove(key)
   prove every delivery in @backlog { @saving.has(delivery.key) }
+  if @backlog.is_empty() { (@backlog, @saving) = (Deque(), Set()) }  // This frees their memory.
   @saved_count += 1
   arrival = @inbox.add(key, label, number, payload, at)
   save_signal(key.site).wake_all()
@@ -405,12 +406,13 @@ pub fn State.restore(edit self, take record: Record) -> Bool {
   }
 }
 
-pub data Counts { complete: Size, partial: Size, saved_deliveries: Size }
+pub data Counts { complete: Size, partial: Size, unsaved: Size, saved_deliveries: Size }
 
 pub fn State.counts(self) -> Counts {
   Counts {
     complete: @inbox.complete.size,
     partial: @inbox.partial.size,
+    unsaved: @backlog.size,
     saved_deliveries: @saved_count,
   }
 }

@@ -1,5 +1,6 @@
 // Runs the built server under strace, which delays its calls on the disk. A scene can't show this,
 // since there a call that blocks one core blocks them all.
+import crc
 import exec
 import io
 import net
@@ -7,7 +8,7 @@ import settings
 import tasks
 import ./support/harness {
   Client, arguments, dial, ensure, fragment_for, free_port, noise, numbers_in, program, sign_on,
-  start_until_ready, stop_server, with_memory,
+  start_server, start_until_ready, stop_server, with_memory,
 }
 
 fn main() {
@@ -16,15 +17,21 @@ fn main() {
   }
 
   port = free_port()
-  with_delays(port, "fsync,fdatasync", "delay_enter=200ms", (edit operator) => {
+  with_delays(port, "1G", "fsync,fdatasync", "delay_enter=200ms", (edit operator) => {
     send_a_thousand_at_once(port, edit operator)
     keep_time_through_a_rewrite(port, edit operator)
   })
 
   // strace counts each thread's calls, and the journal's core makes five of these as it starts.
-  with_delays(port, "pwrite64", "delay_enter=11s:when=6", (edit operator) => {
+  with_delays(port, "32M", "pwrite64", "delay_enter=11s:when=6", (edit operator) => {
     outlast_a_hung_write(port, edit operator)
   })
+
+  for (count, size) in [(1000, 1), (15, 65_535)] {
+    with_delays(port, "32M", "pwrite64", "delay_enter=4s:when=6", (edit operator) => {
+      save_a_backlog_that_fills_the_memory(port, edit operator, count, size)
+    })
+  }
 }
 
 fn can_trace() -> Bool {
@@ -32,14 +39,21 @@ fn can_trace() -> Bool {
   outcome.status is :exited(0)
 }
 
-fn with_delays<E>(port: net.Port, calls: Str, delay: Str, work: fn(edit Client) fails E) {
+fn with_delays<E>(
+  port: net.Port,
+  memory_limit: Setting,
+  calls: Str,
+  delay: Str,
+  work: fn(edit Client) fails E,
+) {
   // With -D, the child is the server itself, and so it gets the signal to stop.
   tracing: List<Text> = ["-D", "-f", "--seccomp-bpf", "-o", "/dev/null", "-e", "trace={calls}"]
   words = tracing + ["-e", "inject={calls}:{delay}", "{program()}"] + arguments(port)
-  server = start_until_ready(exec.any_program("strace", words), with_memory("1G"))
+  server = start_until_ready(exec.any_program("strace", words), with_memory(memory_limit))
   var operator = dial(port + 1)
   work(edit operator)
   stop_server(server)
+  stop_server(start_server(port, memory_limit))  // What was saved has to fit again.
   io.remove_tree("data")
 }
 
@@ -105,3 +119,42 @@ fn outlast_a_hung_write(port: net.Port, edit operator: Client) {
     site.offer(0, messages[0], "HAVE")
   }
 }
+
+// Site after site sends `count` messages, and leaves without their replies.
+fn save_a_backlog_that_fills_the_memory(
+  port: net.Port,
+  edit operator: Client,
+  count: Int,
+  size: Int,
+) {
+  message = noise(4, size)
+  label = "{size} {Int(crc.crc32(0, message)).hex(8)}"
+  var round_count = 0
+  loop {
+    var site = dial(port)
+    if site.ask("SITE site-{round_count}") == "ERR full" { break }
+    site.connection.send(List.filled_by(count, id => "OFFER {id} {label}\n").join(""))
+    for _ in 0..count { ensure(site.line(), "OK 0") }
+    ensure(site.ask("QUEUE"), "QUEUED 1")
+    send_burst(edit site, edit operator, List.filled(count, message), "{count * (8 + size)} 60000")
+
+    // A redial ends the connection that's waiting for the disk, which counts toward the memory.
+    _ = tasks.sleep(10ms)
+    var redial = dial(port)
+    _ = redial.ask("SITE site-{round_count}")
+    round_count += 1
+  }
+
+  // Every fragment that the windows carried is saved in the end.
+  carried_count = operator.list("WINDOWS").sum(line => used_by(line)) / (8 + size)
+  since = Clock.monotonic()
+  while operator.list("MESSAGES {carried_count - 1}").size != 1 {
+    ensure_brief(since, 60s)
+    if tasks.sleep(10ms) is not :woke { panic("the test was canceled") }
+  }
+
+  ensure("{operator.list("MESSAGES").size} listed", "{min(carried_count, 1000)} listed")
+  if carried_count < 10 * count { panic("the memory filled too soon") }
+}
+
+fn used_by(window: Str) -> Int { window.cut_last('=').1?.to_int() else panic("not a window") }
