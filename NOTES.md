@@ -1,7 +1,9 @@
 # Notes
 
 ## Open questions
-None.
+- Should a master start on a full disk, just so that operators can read? The ticket refuses a folder
+  that can't be written, so for now it exits with 1 until there's room. One that's already running
+  carries on.
 
 ## Rules that must always hold
 1. Nothing overruns a window: its fragments, with their headers, fit within its budget.
@@ -51,11 +53,15 @@ None.
 - Partial and complete messages are kept for good, in memory as well as in the folder. Once memory is
   short, every fragment and every greeting gets `ERR full`, and operators can still list and read
   messages. It's short when the messages, 2 MB for operators and 256 KB for each connected site come to
-  70% of the limit. A master that stopped then starts again under the same limit.
+  70% of the limit. Fragments are allowed a 64th of the limit more, for the buffers that save them.
+- A start is refused if the messages and 3 MB come to 82% of the memory limit, so a master that stopped
+  while memory was short starts again under the same limit.
 - Operators see the messages as they're saved, so they never wait for the disk or get `ERR disk`. A
   fragment that's still being saved shows only in its window's `used`.
-- An offer waits for the disk only while a fragment of that same message is being saved.
+- An offer waits for the disk only while a fragment of that same message is being saved. A connection's
+  offers may wait for 8 s in all.
 - A fragment that arrived in time is saved as soon as the disk allows, even if its site has since got
   `ERR disk`, hung up or redialed. Its message's time is still that of its arrival.
+- A crash just after a message is saved can leave it with no "message reassembled" in the log.
 - A connection that's replaced isn't sent the replies that were still waiting for the disk. One that
   ends with `ERR bad` or `ERR full` is sent them first.
