@@ -3,7 +3,7 @@ import runtime
 import tasks
 import server/scenarios {
   checkpoint, close, connect_to, consistently, kill, power_loss, send_sigterm, start, wait,
-  write_bytes,
+  write_bytes, write_bytes_until,
 }
 import ./model { Model, Ridge, reading }
 import ./scenes {
@@ -581,7 +581,8 @@ test "a QUEUE that races with a redial leaves the new connection out of the queu
 test "of twenty connections that give one name at once, just one is left" with scenarios {
   with_server(() => {
     replies = simulate(only: [], () => {
-      tasks.map_index(20, i => write_bytes("twin-{i}", "SITE ridge\n", 1s))
+      // Each listens for the whole time, since the greeting that replaces it may be held up.
+      tasks.map_index(20, i => write_bytes_until("twin-{i}", "SITE ridge\n", 5s, _ => false))
     })
 
     expect replies.count(reply => reply.is_closed() and reply.bytes() == "OK\nERR replaced\n") == 19

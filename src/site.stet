@@ -109,7 +109,7 @@ fn check_connected(session: Session) {
 }
 
 fn send_replaced(edit connection: Connection) {
-  connection.write_timeout = 0s
+  connection.write_timeout = 100ms  // With 0s, a brief pause of this core could fail the write.
   connection.send("ERR replaced\n")
   connection.flush()
   connection.mark_idle()
