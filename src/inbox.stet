@@ -19,13 +19,23 @@ pub data Partial { label: Label, bytes: List<u8> = [], fragment_count: Size = 0 
   where fragment_count <= bytes.size < label.size
 
 // `at` is when its last fragment arrived.
-pub data Complete { label: Label, bytes: List<u8>, at: Moment } where bytes.size == label.size
+pub data Content { bytes: List<u8>, at: Moment }
+
+// A message that's been dropped has no content. The rest of it stays, or a site that missed its
+// COMPLETE could send it again, and its number could go to another.
+pub data Complete { label: Label, content: Content? }
+  where (content?.bytes.size else label.size) == label.size
 
 // A fragment, and when it arrived.
 pub data Delivery { key: MessageKey, label: Label, number: Int, payload: List<u8>, at: Moment }
 
-// What's saved. Replaying these in order rebuilds an inbox.
-pub type Record = delivery(Delivery) | partial(key: MessageKey, message: Partial)
+// What's saved. Replaying these in order rebuilds an inbox. A `removal` drops a message, and once
+// the log is rewritten, a `tombstone` stands for both.
+pub type Record =
+  | delivery(Delivery)
+  | partial(key: MessageKey, message: Partial)
+  | removal(key: MessageKey)
+  | tombstone(key: MessageKey, label: Label)
 
 pub Record is Bytes { is_saved = true }
 
@@ -36,12 +46,25 @@ pub type Inbox {
   claim every key, _ in @partial { not @complete.has(key) }
 
   // A complete message has the checksum that its site gave for it.
-  claim every _, message in @complete { crc.crc32_of(0, message.bytes) == message.label.checksum }
+  claim every _, message in @complete {
+    if message.content is some(content) { crc.crc32_of(0, content.bytes) == message.label.checksum }
+  }
 
-  claim every method { @keeps_complete_of(old self) }
+  claim every method { @remembers_complete_of(old self) }
+  claim every method except [drop] { @keeps_complete_of(old self) }
 
-// No complete message has been forgotten or changed, so none can be completed again. Each has kept
-// its position too, which gives it its number.
+// No complete message has been forgotten, so none can be completed again. Each has kept its
+// position too, which gives it its number. It's as it was unless it's dropped, and that's for good.
+pub spec fn Inbox.remembers_complete_of(self, earlier: Inbox) -> Bool {
+  earlier.complete.keys().is_prefix_of(@complete.keys())
+    and every key, message in earlier.complete {
+      @complete.get(key) is some(now)
+        and now.label == message.label
+        and (now.content is none or now.content == message.content)
+    }
+}
+
+// No complete message has been dropped either.
 pub spec fn Inbox.keeps_complete_of(self, earlier: Inbox) -> Bool {
   earlier.complete.entry_list().is_prefix_of(@complete.entry_list())
     and every key, message in earlier.complete { @complete.get(key) == message }
@@ -135,10 +158,11 @@ pub fn Inbox.add(
   // A message is reported complete just when it's first whole.
   claim (result is :completed) == (@complete.has(key) and not (old @complete).has(key))
   claim if result is :completed {
-    @complete[key].bytes == (old self).received(key) + payload
+    @complete[key].content is some(content)
+      and content.bytes == (old self).received(key) + payload
       and @complete[key].label == label
-      and @complete[key].bytes.size == label.size
-      and @complete[key].at == at
+      and content.bytes.size == label.size
+      and content.at == at
   }
 
   // The checksum alone decides whether a whole message is kept.
@@ -152,7 +176,7 @@ pub fn Inbox.add(
 
   // Nothing else loses a byte that has arrived, and a discarded message can be sent afresh.
   claim result is :corrupt
-    or (old self).received(key).is_prefix_of(@complete.get(key)?.bytes else @received(key))
+    or (old self).received(key).is_prefix_of(@content(key)?.bytes else @received(key))
   claim if result is :corrupt { not @partial.has(key) and not @complete.has(key) }
 
   // No other message is touched.
@@ -176,8 +200,30 @@ pub fn Inbox.add(
   }
 
   if crc.crc32(0, bytes) != label.checksum { return :corrupt }
-  @complete[key] = Complete { label, bytes, at }
+  @complete[key] = Complete { label, content: Content { bytes, at } }
   :completed
+}
+
+// Returns none unless the message is complete, and hasn't been dropped.
+pub fn Inbox.content(self, key: MessageKey) -> read Content? {
+  try (try @complete.get(key)).content
+}
+
+// Frees a complete message's bytes. Returns false if it has none.
+pub fn Inbox.drop(edit self, key: MessageKey) -> Bool {
+  claim result == ((old @complete).get(key)?.content is not none)
+  claim @complete.get(key)?.content is none
+  claim if not result { identical(self, old self) }
+
+  // No other message is touched.
+  claim identical(@partial, old @partial) and @complete.keys() == (old @complete).keys()
+  claim every other: MessageKey {
+    other == key or @complete.get(other) == (old @complete).get(other)
+  }
+
+  if @content(key) is none { return false }
+  @complete[key].content = none
+  true
 }
 
 // Puts back a message that was saved in part. Returns false if there's one with that key already.
@@ -192,6 +238,22 @@ pub fn Inbox.restore_partial(edit self, key: MessageKey, take message: Partial) 
 
   if @partial.has(key) or @complete.has(key) { return false }
   @partial[key] = message
+  true
+}
+
+// Puts back a message that was dropped. Returns false if there's one with that key already.
+pub fn Inbox.restore_dropped(edit self, key: MessageKey, label: Label) -> Bool {
+  claim result == not ((old @partial).has(key) or (old @complete).has(key))
+  claim if result { @complete.get(key) == Complete { label, content: none } }
+  claim if not result { identical(self, old self) }
+  claim every other: MessageKey {
+    other == key or @complete.get(other) == (old @complete).get(other)
+  }
+
+  claim identical(@partial, old @partial)
+
+  if @partial.has(key) or @complete.has(key) { return false }
+  @complete[key] = Complete { label, content: none }
   true
 }
 
@@ -213,7 +275,7 @@ pub fn survives_the_trip(key: MessageKey, original: [u8], budgets: [fragments.Bu
     payload = original[fragment.offset..fragment.offset + fragment.length]
     match inbox.add(key, label, fragment.number, payload, Moment.epoch()) {
       :stored => {}
-      :completed => return inbox.complete[key].bytes == original
+      :completed => return inbox.content(key) is some(whole) and whole.bytes == original
       :corrupt | :unexpected => return false
     }
   }

@@ -12,7 +12,7 @@ test "a message is complete at its last fragment, and only then" {
     == :unfinished(Progress { id: 1, size: 9, received: 8, fragment_count: 2 })
 
   expect inbox.add(key, label, 3, "9", at) == :completed
-  expect inbox.complete[key].bytes == "123456789"
+  expect inbox.content(key) is some(content) and content.bytes == "123456789"
   expect inbox.partial.is_empty()
 
   expect inbox.add(key, label, 3, "9", at) == :unexpected
@@ -43,6 +43,20 @@ test "a message with the wrong checksum is discarded, and can be sent again" {
   expect inbox.add(key, label, 2, "56780", at) == :corrupt
   expect inbox.complete.is_empty() and inbox.partial.is_empty()
   expect inbox.add(key, label, 1, "123456789", at) == :completed
+}
+
+test "a message is dropped only once it's complete, and can't then be completed again" {
+  var inbox = new()
+  expect not inbox.drop(key)
+  expect inbox.add(key, label, 1, "1234", at) == :stored
+  expect not inbox.drop(key)
+  expect inbox.add(key, label, 2, "56789", at) == :completed
+
+  expect inbox.drop(key) and inbox.content(key) is none
+  expect not inbox.drop(key)
+  expect inbox.status(key, label) == :complete and inbox.outcome(key) == :completed
+  expect inbox.status(key, Label { ..label, checksum: 0 }) == :conflict
+  expect inbox.add(key, label, 1, "123456789", at) == :unexpected
 }
 
 expect survives_the_trip(key, "snow", [9, 10, 64, 9])

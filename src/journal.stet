@@ -182,13 +182,16 @@ fn log_size(folder: Path) -> Int {
   [0, 1].sum(half => (io.stat("{folder}/messages.{half}") catch _ { none })?.size else 0)
 }
 
-// Writes a checkpoint, which takes the place of all the records so far. It has one for each message
-// that's kept, so it leaves out those that were discarded.
+// Writes a checkpoint, which takes the place of all the records so far. It has one for each
+// message, so it leaves out those that were discarded, and the bytes of those that were dropped.
 fn dump(checkpoint: wal.Checkpoint) -> Bool {
-  // Complete messages never change or move, so saving can go on between them.
+  // Complete messages never move, so saving can go on between them.
   early_count = Station.counts().complete
+  var was_kept = List.filled(early_count, false)
   for i in 0..early_count {
-    checkpoint.put(bytes.encode(Station.complete_record(i)))
+    record = Station.complete_record(i)
+    was_kept[i] = record is :delivery(_)
+    checkpoint.put(bytes.encode(record))
     if not checkpoint.yield_now() { return false }
   }
 
@@ -196,6 +199,14 @@ fn dump(checkpoint: wal.Checkpoint) -> Bool {
   counts = Station.counts()
   written_count = wal.last_seq()
   checkpoint.set_last_seq(written_count)
+
+  // A message that was dropped after its turn above would otherwise come back at the next start.
+  for i in 0..early_count {
+    if was_kept[i] and Station.removal_record(i) is some(removal) {
+      checkpoint.put(bytes.encode(removal))
+    }
+  }
+
   for i in early_count..counts.complete { checkpoint.put(bytes.encode(Station.complete_record(i))) }
   for i in 0..counts.partial { checkpoint.put(bytes.encode(Station.partial_record(i))) }
 

@@ -27,6 +27,7 @@ pub locked port Station = State {
   counts,
   kept_bytes,
   complete_record,
+  removal_record,
   partial_record,
   queue,
   usage,
@@ -64,7 +65,8 @@ pub type State {
   claim every method { @schedule.session_count >= old @schedule.session_count }
 
   // So do the inbox's, and only a fragment that's been saved changes it.
-  claim every method { @inbox.keeps_complete_of(old @inbox) }
+  claim every method { @inbox.remembers_complete_of(old @inbox) }
+  claim every method except [restore] { @inbox.keeps_complete_of(old @inbox) }
   claim every method except [confirm_next, restore] { identical(@inbox, old @inbox) }
 
   // Each fragment in the backlog is the next of its message, and the only one there. So whatever is
@@ -403,6 +405,8 @@ pub fn State.restore(edit self, take record: Record) -> Bool {
     :delivery(Delivery { key, label, number, payload, at }) =>
       @inbox.add(key, label, number, payload, at) is not :unexpected
     :partial(key, message) => @inbox.restore_partial(key, message)
+    :removal(key) => @inbox.drop(key)
+    :tombstone(key, label) => @inbox.restore_dropped(key, label)
   }
 }
 
@@ -419,7 +423,7 @@ pub fn State.counts(self) -> Counts {
 
 pub fn State.kept_bytes(self) -> Int {
   var total = 0
-  for _, message in @inbox.complete { total += message.bytes.size }
+  for _, message in @inbox.complete { total += message.content?.bytes.size else 0 }
   for _, message in @inbox.partial { total += message.bytes.size }
   total
 }
@@ -429,13 +433,21 @@ pub fn State.complete_record(self, position: Size) -> Record {
   if position >= @inbox.complete.size { panic("there's no such complete message") }
   key = @inbox.complete.key_at(position)
   message = @inbox.complete.value_at(position)
+  content = message.content else return :tombstone(key, message.label)
   :delivery(Delivery {
     key,
     label: message.label,
     number: 1,
-    payload: message.bytes,
-    at: message.at,
+    payload: content.bytes,
+    at: content.at,
   })
+}
+
+// The removal of the complete message at that position, if it has been dropped.
+pub fn State.removal_record(self, position: Size) -> Record? {
+  if position >= @inbox.complete.size { panic("there's no such complete message") }
+  if @inbox.complete.value_at(position).content is not none { return none }
+  :removal(@inbox.complete.key_at(position))
 }
 
 pub fn State.partial_record(self, position: Size) -> Record {
@@ -489,32 +501,41 @@ fn has_greater_key(a: Summary, b: Summary) -> Bool { a.key > b.key }
 // `number` counts from 1, in the order that messages were completed.
 pub data Listed { number: Int, key: MessageKey, size: Size, at: Moment }
 
-// Returns up to `limit` of the messages whose numbers are above `after`.
+// Returns up to `limit` of the messages whose numbers are above `after`, apart from dropped ones.
 pub fn State.complete_messages(self, after: Size, limit: Size) -> List<Listed> {
-  // An operator who asks for those after the last one seen misses none, and sees none again.
-  claim result.size == min(limit, max(@inbox.complete.size - after, 0))
-  claim every i, listed in result {
-    entry = @inbox.complete.entry_list()[after + i]
-    listed.number == after + i + 1
-      and listed.key == entry.key
-      and listed.size == entry.value.bytes.size
-      and listed.at == entry.value.at
+  // Each is a message that's kept, under its own number.
+  claim result.size <= limit
+  claim every listed in result {
+    after < listed.number <= @inbox.complete.size
+      and listed.key == @inbox.complete.entry_list()[listed.number - 1].key
+      and @inbox.complete.entry_list()[listed.number - 1].value.content is some(content)
+      and listed.size == content.bytes.size
+      and listed.at == content.at
+  }
+
+  // An operator who asks for those after the last one seen sees none again, and misses none. A
+  // message is left out only if it's dropped, or comes after the whole of a full page.
+  claim every i in 1..result.size { result[i - 1].number < result[i].number }
+  claim every i in after..@inbox.complete.size {
+    @inbox.complete.entry_list()[i].value.content is none
+      or result.any(listed => listed.number == i + 1)
+      or (result.size == limit and every listed in result { listed.number <= i })
   }
 
   var page = List<Listed>()
-  for i in after..min(after + limit, @inbox.complete.size) {
-    message = @inbox.complete.value_at(i)
+  for i in after..@inbox.complete.size {
+    if page.size == limit { break }
+    content = @inbox.complete.value_at(i).content else continue
     key = @inbox.complete.key_at(i)
-    page.push(Listed { number: i + 1, key, size: message.bytes.size, at: message.at })
+    page.push(Listed { number: i + 1, key, size: content.bytes.size, at: content.at })
   }
 
   page
 }
 
 pub fn State.message(self, key: MessageKey) -> List<u8>? {
-  // A message can be read just when it's complete.
-  claim (result is not none) == @inbox.complete.has(key)
-  claim if result is some(bytes) { bytes == @inbox.complete[key].bytes }
+  // A message can be read just when it's complete and hasn't been dropped.
+  claim result == @inbox.complete.get(key)?.content?.bytes
 
-  @inbox.complete.get(key)?.bytes
+  @inbox.content(key)?.bytes
 }

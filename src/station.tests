@@ -27,6 +27,40 @@ test "the pages of partial messages have each one once, by site and then by id" 
   }
 }
 
+// Each message is "x", and its id is its index.
+fn with_dropped(is_dropped: [Bool]) -> State {
+  var state = new()
+  label = Label { size: 1, checksum: 0x8cdc1683 }
+  for id in 0..is_dropped.size {
+    key = MessageKey { site: "ridge", id: u32(id) }
+    delivery = Delivery { key, label, number: 1, payload: ['x'], at: Moment.epoch() }
+    expect state.restore(:delivery(delivery))
+    if is_dropped[id] { expect state.restore(:removal(key)) }
+  }
+
+  state
+}
+
+test "the pages of complete messages leave out dropped ones, and are still full" (
+  is_dropped: List<Bool>,
+  page_size: PageSize,
+) {
+  state = with_dropped(is_dropped)
+  kept = List.filled_by(is_dropped.size, id => id).filter(id => not is_dropped[id])
+  for after in 0..=is_dropped.size {
+    page = state.complete_messages(after, page_size)
+    expect page.map(listed => (listed.number, Int(listed.key.id)))
+      == kept.filter(id => id >= after).first_items(page_size).map(id => (id + 1, id))
+  }
+}
+
+test "a checkpoint's records rebuild the messages, dropped or not" (is_dropped: List<Bool>) {
+  state = with_dropped(is_dropped)
+  var loaded = new()
+  for i in 0..is_dropped.size { expect loaded.restore(state.complete_record(i)) }
+  expect loaded.inbox.complete.entry_list() == state.inbox.complete.entry_list()
+}
+
 test "a site that redials counts once toward the memory" {
   var state = new()
   for site in ["a", "b", "a"] { _ = state.connect(site) }
