@@ -4,6 +4,7 @@ import time
 import server/listener { Connection }
 import ./fragments { Budget }
 import ./inbox { MessageKey }
+import ./journal
 import ./station { Station }
 
 const max_line_size = 256
@@ -18,6 +19,10 @@ type Command =
   | partial(after: MessageKey?)
   | messages(after: Size)
   | read_message(MessageKey)
+  | drop_message(MessageKey)
+
+// A removal has waited too long for the disk.
+data NotSaved { key: MessageKey }
 
 fn parse_command(line: [u8]) -> Command? {
   match (try line.utf8()).words().list() {
@@ -31,6 +36,7 @@ fn parse_command(line: [u8]) -> Command? {
     ["MESSAGES"] => :messages(0)
     ["MESSAGES", after] => :messages(try Size.of(try after.parse_digits(10)))
     ["READ", site, id] => :read_message(try parse_key(site, id))
+    ["DROP", site, id] => :drop_message(try parse_key(site, id))
     else => none
   }
 }
@@ -52,7 +58,10 @@ pub fn handle_connection(edit connection: Connection) {
     // A bad line closes the connection, since the client may be speaking some other protocol.
     command = parse_command(line) else return connection.send("ERR bad\n")
     connection.idle_timeout = forever  // The sky can be quiet for a long time.
-    answer(edit connection, command)
+    answer(edit connection, command) catch NotSaved(e) {
+      logging.error("a removal couldn't be saved in time", journal.log_fields(e.key))
+      return connection.send("ERR disk\n")
+    }
   }
 }
 
@@ -64,6 +73,7 @@ fn answer(edit connection: Connection, command: Command) {
     :partial(after) => list_partial(edit connection, after)
     :messages(after) => list_complete(edit connection, after)
     :read_message(key) => connection.send(read_message(key))
+    :drop_message(key) => drop_message(edit connection, key)
   }
 }
 
@@ -121,4 +131,18 @@ fn list_complete(edit connection: Connection, after: Size) {
 fn read_message(key: MessageKey) -> List<u8> {
   bytes = Station.message(key) else return copy "ERR missing\n".bytes
   concat(["OK {bytes.size}\n", bytes, "\n"])
+}
+
+fn drop_message(edit connection: Connection, key: MessageKey) {
+  request = Station.request_drop(key)
+
+  // One that's repeated waits too, since ERR missing would tell of the removal.
+  if request is not :missing {
+    connection.flush()  // Earlier replies needn't wait for the disk.
+    signal = station.save_signal(key.site)
+    _ = signal.wait_until(journal.max_save_wait, () => Station.is_dropped(key))
+    if not Station.is_dropped(key) { fail NotSaved { key } }
+  }
+
+  connection.send(if request is :accepted { "OK\n" } else { "ERR missing\n" })
 }

@@ -39,6 +39,13 @@ pub type Record =
 
 pub Record is Bytes { is_saved = true }
 
+pub fn Record.key(self) -> read MessageKey {
+  match self {
+    :delivery(delivery) => delivery.key
+    :partial(key, _) | :removal(key) | :tombstone(key, _) => key
+  }
+}
+
 pub type Inbox {
   pub readonly partial: Map<MessageKey, Partial> = Map(),
   pub readonly complete: Map<MessageKey, Complete> = Map(),  // in the order they were completed
@@ -209,17 +216,21 @@ pub fn Inbox.content(self, key: MessageKey) -> read Content? {
   try (try @complete.get(key)).content
 }
 
+// That message had its bytes and now has none, and no other message is touched.
+pub spec fn Inbox.has_dropped_just(self, key: MessageKey, earlier: Inbox) -> Bool {
+  earlier.complete.get(key)?.content is not none
+    and @complete.get(key)?.content is none
+    and identical(@partial, earlier.partial)
+    and @complete.keys() == earlier.complete.keys()
+    and every other: MessageKey {
+      other == key or @complete.get(other) == earlier.complete.get(other)
+    }
+}
+
 // Frees a complete message's bytes. Returns false if it has none.
 pub fn Inbox.drop(edit self, key: MessageKey) -> Bool {
   claim result == ((old @complete).get(key)?.content is not none)
-  claim @complete.get(key)?.content is none
-  claim if not result { identical(self, old self) }
-
-  // No other message is touched.
-  claim identical(@partial, old @partial) and @complete.keys() == (old @complete).keys()
-  claim every other: MessageKey {
-    other == key or @complete.get(other) == (old @complete).get(other)
-  }
+  claim if result { @has_dropped_just(key, old self) } else { identical(self, old self) }
 
   if @content(key) is none { return false }
   @complete[key].content = none

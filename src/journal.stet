@@ -1,5 +1,5 @@
-// Saves the fragments that have arrived, and loads them at the next start. This runs on a core of
-// its own, so that no connection is held up by a call that blocks on the disk.
+// Saves fragments and removals as they arrive, and loads them at the next start. This runs on a
+// core of its own, so that no connection is held up by a call that blocks on the disk.
 import bytes
 import error
 import io
@@ -9,8 +9,11 @@ import serving
 import tasks
 import server/config
 import server/wal
-import ./inbox { Record }
+import ./inbox { MessageKey, Record }
 import ./station { Station }
+
+// How long a reply waits for the disk. ERR disk has to come within ten seconds.
+pub const max_save_wait = 8s
 
 const retry_delay = 100ms
 const batch_saved = tasks.Notify.new()
@@ -104,7 +107,7 @@ fn keep_saving() {
 
 // Saves a batch of what has arrived, with one sync. Returns false if the disk refused any of it.
 fn save_batch() -> Bool {
-  // Saved first, told after: a delivery reaches the inbox only once the log says that it's durable.
+  // Saved first, told after: a record reaches the inbox only once the log says that it's durable.
   claim before Station.confirm_next(count) {
     last wal.wait_synced(synced) returned true and count == synced
   }
@@ -114,7 +117,7 @@ fn save_batch() -> Bool {
   }
 
   // A batch whose sync has failed is still held, so it's waited for again before it's added to.
-  is_written = wal.last_seq() > Station.counts().saved_deliveries or write_batch()
+  is_written = wal.last_seq() > Station.counts().saved_records or write_batch()
   written_count = wal.last_seq()
   if not wal.wait_synced(written_count) { return false }
   while Station.confirm_next(written_count) is some(saved) { log_outcome(saved) }
@@ -123,21 +126,21 @@ fn save_batch() -> Bool {
   is_written
 }
 
-// The log numbers its records from 1, as the station does its deliveries, so the log's last number
-// says which is next.
+// The log numbers its records from 1, as the station does, so the log's last number says which is
+// next.
 fn write_batch() -> Bool {
-  // Each record is the delivery that has its number, and reads back as just that.
+  // Each record is the one in the backlog that has its number, and reads back as just that.
   claim before wal.write(record) {
     last wal.last_seq returned last_number
-      and last Station.unsaved(number) returned some(delivery)
+      and last Station.unsaved(number) returned some(unsaved)
       and number == last_number + 1
-      and bytes.try_decode<Record>(record) == Record.delivery(delivery)
+      and bytes.try_decode<Record>(record) == unsaved
   }
 
   // The log keeps a copy of a batch until it's synced, and a backlog may have filled the memory.
   var room = working_memory() / 2
-  while room > 0 and Station.unsaved(wal.last_seq() + 1) is some(delivery) {
-    record = bytes.encode(Record.delivery(delivery))
+  while room > 0 and Station.unsaved(wal.last_seq() + 1) is some(unsaved) {
+    record = bytes.encode(unsaved)
     _ = wal.write(record) catch _ { return false }
     room -= record.size
   }
@@ -146,16 +149,21 @@ fn write_batch() -> Bool {
 }
 
 fn log_outcome(saved: station.Saved) {
-  fields: List<(LogLine, LogLine)> = [("site", "{saved.key.site}"), ("id", "{saved.key.id}")]
-  match saved.arrival {
-    :stored => {}
-    :completed => {
-      numbers: List<(LogLine, Int)> = [("bytes", saved.size), ("fragments", saved.fragment_count)]
-      logging.log(:info, "message reassembled", fields, numbers)
+  match saved {
+    :fragment(_, _, _, :stored) => {}
+    :fragment(key, size, fragment_count, :completed) => {
+      numbers: List<(LogLine, Int)> = [("bytes", size), ("fragments", fragment_count)]
+      logging.log(:info, "message reassembled", log_fields(key), numbers)
     }
-    :corrupt => logging.warn("message discarded for a wrong checksum", fields)
-    :unexpected => panic("the station only accepts a message's next fragment")
+    :fragment(key, _, _, :corrupt) =>
+      logging.warn("message discarded for a wrong checksum", log_fields(key))
+    :fragment(_, _, _, :unexpected) => panic("the station only accepts a message's next fragment")
+    :removal(key) => logging.info("message dropped", log_fields(key))
   }
+}
+
+pub fn log_fields(key: MessageKey) -> List<(LogLine, LogLine)> {
+  [("site", "{key.site}"), ("id", "{key.id}")]
 }
 
 // ## Keeping the folder small
@@ -211,9 +219,9 @@ fn dump(checkpoint: wal.Checkpoint) -> Bool {
   for i in 0..counts.partial { checkpoint.put(bytes.encode(Station.partial_record(i))) }
 
   // These are among the records that are being replaced, but haven't reached the inbox yet.
-  for number in counts.saved_deliveries + 1..=written_count {
-    delivery = Station.unsaved(number) else panic("a delivery is kept until it's confirmed")
-    checkpoint.put(bytes.encode(Record.delivery(delivery)))
+  for number in counts.saved_records + 1..=written_count {
+    record = Station.unsaved(number) else panic("a record is kept until it's confirmed")
+    checkpoint.put(bytes.encode(record))
   }
 
   true

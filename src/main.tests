@@ -42,6 +42,10 @@ test "an operator's bad line closes the connection" with scenarios {
     "TRAIL 64 60001",
     "PARTIAL ridge",
     "PARTIAL ridge 4294967296",
+    "DROP ridge",
+    "DROP ridge x",
+    "DROP ridge 4294967296",
+    "DROP ridge 1 2",
   )
   with_server(() => {
     reply = write_bytes("operator", "{line}\nTRAIL 64 900\n", 1s)

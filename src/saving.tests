@@ -335,6 +335,69 @@ test "whatever fails, nothing that a site or an operator was told is taken back"
   })
 }
 
+// ## Dropping
+
+// Ridge completes its messages 1 and 2, and then peak its message 1. Returns their listing's lines.
+fn complete_three() -> List<Text> {
+  first = "1 ridge 1 size=9 at={complete("ridge", "depth=142")}\n"
+  expect send("ridge", "{offer(2, "swe=38")}QUEUE\n") == "OK 0\nQUEUED 1\n"
+  expect operate("TRAIL 64 1500") == "OK 2\n"
+  expect receive("ridge") == "WINDOW 2 64 1\nSEND 2 1 0 6\n"
+  second = "2 ridge 2 size=6 at={start_a_second()}\n"
+  expect send("ridge", fragment(2, 1, "swe=38")) == "COMPLETE 2\n"
+  [first, second, "3 peak 1 size=9 at={complete("peak", "depth=142")}\n"]
+}
+
+test "a message that's dropped is gone for good, and the others are as they were" {
+  stop = each(Stop.all)
+  with_server(() => {
+    lines = complete_three()
+    since = checkpoint()
+    expect operate("DROP ridge 1") == "OK\n"
+    expect since.was_logged(`info: message dropped site="ridge" id=1`)
+
+    commands = "READ ridge 1\nREAD peak 1\nMESSAGES\nDROP ridge 1"
+    replies = "ERR missing\nOK 9\ndepth=142\nOK 2\n{lines[1]}{lines[2]}ERR missing\n"
+    expect operate(commands) == replies
+    restart(stop)
+    expect operate(commands) == replies
+    expect since.log_lines().count(line => line.contains("message dropped")) == 1
+  })
+}
+
+test "only a complete message can be dropped, and only by an operator" {
+  with_server(() => {
+    lines = complete_three()
+    expect send("ridge", "OFFER 3 9 8906f493\nQUEUE\n") == "OK 0\nQUEUED 1\n"
+    expect operate("TRAIL 14 2000") == "OK 4\n"
+    expect send("ridge", fragment(3, 1, "depth=")) == "WINDOW 4 14 1\nSEND 3 1 0 6\nSTORED 3 1\n"
+    expect operate("DROP ridge 3\nDROP ridge 4\nDROP nobody 1") == "ERR missing\n".repeat(3)
+    expect operate("PARTIAL") == "OK 1\nridge 3 size=9 received=6 fragments=1\n"
+
+    expect operate("TRAIL 64 2000") == "OK 5\n"
+    expect send("ridge", "QUEUE\n") == "QUEUED 1\nWINDOW 5 64 1\nSEND 3 2 6 3\n"
+    expect send("ridge", fragment(3, 2, "143")) == "COMPLETE 3\n"
+
+    expect send("ridge", "DROP ridge 1\n") == "ERR bad\n"
+    expect send("stranger", "DROP ridge 1\n") == "ERR bad\n"
+    expect operate("MESSAGES").starts_with("OK 4\n{lines.join("")}")
+  })
+}
+
+test "a dropped message can't be sent again, and no other gets its id or its number" {
+  stop: Stop? = each(none, :sigkill, :sigterm)
+  with_server(() => {
+    _ = complete("ridge", "depth=142")
+    expect operate("DROP ridge 1") == "OK\n"
+    if stop is some(how) { restart(how) }
+    expect send("redial", "SITE ridge\n{reading_offer}OFFER 1 9 8906f493\nQUEUE\n")
+      == "OK\nHAVE\nERR conflict\nERR empty\n"
+
+    time = complete("peak", "depth=142")
+    expect operate("MESSAGES") == "OK 1\n2 peak 1 size=9 at={time}\n"
+  })
+}
+
 // ## The folder's size
 
 fn saved_files() -> List<List<u8>?> {

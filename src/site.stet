@@ -7,14 +7,13 @@ import server/listener { Connection }
 import server/waiters
 import ./fragments { Fragment, MessageId, MessageSize, Progress }
 import ./inbox { Label, MessageKey }
-import ./journal
+import ./journal { max_save_wait }
 import ./schedule { Place, Session }
 import ./station { Admission, Station, Turn }
 
 const max_line_size = 256
 const max_name_size = 64
 const max_pending = 1000
-const max_save_wait = 8s  // ERR disk has to come within ten seconds.
 const never_woken = tasks.Notify.new()
 
 pub const memory_per_site = 256 << 10  // its pending messages, and the largest fragment
@@ -141,7 +140,7 @@ fn Site.serve(edit self, edit connection: Connection) {
   }
 }
 
-// Messages are never freed, so they have to leave what operators need to collect them, even if
+// Only operators can free messages, so those have to leave what's needed to collect them, even if
 // every connected site uses all that it can.
 fn check_memory(site: Str, leeway: Int = 0) {
   reserved = memory_for_operators

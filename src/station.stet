@@ -19,6 +19,8 @@ pub locked port Station = State {
   status,
   receive,
   outcome,
+  request_drop,
+  is_dropped,
   is_saving,
   has_unsaved,
   unsaved,
@@ -39,14 +41,15 @@ pub locked port Station = State {
 // Operators have to see the queue's order, which Waiters doesn't show. So the order is the
 // schedule's, and each session waits under its own key, which has an item when it has its turn.
 //
-// The inbox has only what's been saved, so anyone may be told what's in it. A fragment waits in the
-// backlog until then.
+// The inbox has only what's been saved, so anyone may be told what's in it. A fragment or a
+// removal waits in the backlog until then.
 pub type State {
   pub readonly schedule: Schedule = schedule.new(),
   pub readonly inbox: Inbox = inbox.new(),
-  backlog: Deque<Delivery> = Deque(),  // oldest first
-  saving: Set<MessageKey> = Set(),     // the messages that have a fragment there
-  saved_count: Size = 0,               // how many deliveries have left it
+  backlog: Deque<Record> = Deque(),   // oldest first
+  saving: Set<MessageKey> = Set(),    // the messages that have a fragment there
+  dropping: Set<MessageKey> = Set(),  // and those that have a removal
+  saved_count: Size = 0,              // how many records have left it
   waiting: Waiters = Waiters.new(),
 }
   // The schedule's rules hold across the station's methods too, so none of them can swap it.
@@ -64,21 +67,23 @@ pub type State {
 
   claim every method { @schedule.session_count >= old @schedule.session_count }
 
-  // So do the inbox's, and only a fragment that's been saved changes it.
+  // So do the inbox's, and only a record that's been saved changes it.
   claim every method { @inbox.remembers_complete_of(old @inbox) }
-  claim every method except [restore] { @inbox.keeps_complete_of(old @inbox) }
   claim every method except [confirm_next, restore] { identical(@inbox, old @inbox) }
 
-  // Each fragment in the backlog is the next of its message, and the only one there. So whatever is
-  // written to the log can be replayed.
-  claim every i, delivery in @backlog {
-    @saving.has(delivery.key)
-      and @inbox.expects(delivery.key, delivery.label, delivery.number, delivery.payload.size)
-      and every j in 0..i { @backlog[j].key != delivery.key }
+  // Each fragment in the backlog is the next of its message, each removal is of a message that's
+  // kept, and no message has two records there. So whatever is written to the log can be replayed.
+  claim every i, record in @backlog {
+    match record {
+      :delivery(delivery) => @saving.has(delivery.key)
+        and @inbox.expects(delivery.key, delivery.label, delivery.number, delivery.payload.size)
+      :removal(key) => @dropping.has(key) and @inbox.complete.get(key)?.content is not none
+      :partial(_, _) | :tombstone(_, _) => false
+    } and every j in 0..i { @backlog[j].key() != record.key() }
   }
 
   // It stays there, under the same number, until it's saved.
-  claim every method except [receive, confirm_next] { @backlog == old @backlog }
+  claim every method except [receive, request_drop, confirm_next] { @backlog == old @backlog }
   claim every method except [confirm_next] { @saved_count == old @saved_count }
 
 pub fn new() -> State { State {} }
@@ -239,11 +244,15 @@ fn State.wake_front(edit self, now: MonotonicTime) {
 
 // ## Messages
 
+spec fn State.has_no_unsaved_fragment(self, key: MessageKey) -> Bool {
+  every record in @backlog {
+    if record is :delivery(delivery) { delivery.key != key }
+  }
+}
+
 // Returns none while one of the message's fragments is being saved.
 pub fn State.status(self, key: MessageKey, label: Label) -> inbox.Status? {
-  claim if result is not none {
-    every delivery in @backlog { delivery.key != key }
-  }
+  claim if result is not none { @has_no_unsaved_fragment(key) }
 
   if @is_saving(key) { none } else { @inbox.status(key, label) }
 }
@@ -295,7 +304,7 @@ pub fn State.receive(
     last Clock.now returned now
       and @backlog.size == old @backlog.size + 1
       and (every i in 0..old @backlog.size { @backlog[i] == (old @backlog)[i] })
-      and @backlog.last() is some(added)
+      and @backlog.last() is some(:delivery(added))
       and (added.key.site, added.key.id) == (session.site, id)
       and (added.label, added.number, added.at) == (label, number, now)
       and added.payload == payload
@@ -308,7 +317,7 @@ pub fn State.receive(
   // Otherwise a long backlog could pass every check of the memory, and then overfill it.
   @inbox.make_room(key, payload.size)
   @saving.add(key)
-  @backlog.push_back(Delivery { key, label, number, payload, at: Clock.now() })
+  @backlog.push_back(:delivery(Delivery { key, label, number, payload, at: Clock.now() }))
   arrival_signal.wake_all()
   :accepted
 }
@@ -316,77 +325,126 @@ pub fn State.receive(
 // What became of the message's latest fragment, or none while that's being saved.
 pub fn State.outcome(self, key: MessageKey) -> inbox.Arrival? {
   claim if result is some(arrival) {
-    arrival == @inbox.outcome(key) and every delivery in @backlog { delivery.key != key }
+    arrival == @inbox.outcome(key) and @has_no_unsaved_fragment(key)
   }
 
   if @is_saving(key) { none } else { @inbox.outcome(key) }
 }
 
+// - `accepted`: its removal is waiting to be saved.
+// - `repeated`: so is one that was asked for earlier.
+// - `missing`: the message is partial, unknown or dropped already.
+pub type DropRequest = accepted | repeated | missing
+
+pub fn State.request_drop(edit self, key: MessageKey) -> DropRequest {
+  // Any message that can be read can be dropped, by one request.
+  claim (result is :missing) == (@inbox.complete.get(key)?.content is none)
+  claim if result is not :missing { (result is :repeated) == (old @backlog).has(:removal(key)) }
+
+  // The removal of just that message joins the back of the backlog.
+  claim if result is not :accepted { @backlog == old @backlog }
+  claim if result is :accepted {
+    @backlog.size == old @backlog.size + 1
+      and (every i in 0..old @backlog.size { @backlog[i] == (old @backlog)[i] })
+      and @backlog.last() == Record.removal(key)
+  }
+
+  if @inbox.content(key) is none { return :missing }
+  if not @dropping.add(key) { return :repeated }
+  @backlog.push_back(:removal(key))
+  arrival_signal.wake_all()
+  :accepted
+}
+
+pub fn State.is_dropped(self, key: MessageKey) -> Bool {
+  claim result == (@inbox.complete.has(key) and @message(key) is none)
+
+  @inbox.complete.get(key) is some(message) and message.content is none
+}
+
 // ## Saving
 
-// Is woken when there's a fragment to save.
+// Is woken when there's a record to save.
 pub const arrival_signal = tasks.Notify.new()
 
 const saves = tasks.Notify.new()
 
-// Is woken when one of the site's fragments has been saved.
+// Is woken when a change to one of the site's messages has been saved.
 pub fn save_signal(site: Str) -> tasks.Notify { saves.derive_from_text(site) }
 
 pub fn State.is_saving(self, key: MessageKey) -> Bool { @saving.has(key) }
 
 pub fn State.has_unsaved(self) -> Bool { not @backlog.is_empty() }
 
-// Deliveries are numbered from 1 in each run. Returns none unless that one is in the backlog.
-pub fn State.unsaved(self, number: Int) -> Delivery? {
+// Records are numbered from 1 in each run. Returns none unless that one is in the backlog.
+pub fn State.unsaved(self, number: Int) -> Record? {
   claim (result is not none) == (@saved_count < number <= @saved_count + @backlog.size)
-  claim if result is some(delivery) { delivery == @backlog[number - @saved_count - 1] }
+  claim if result is some(record) { record == @backlog[number - @saved_count - 1] }
 
   if number <= @saved_count { none } else { @backlog.get(number - @saved_count - 1) }
 }
 
-pub data Saved { key: MessageKey, size: Size, fragment_count: Int, arrival: inbox.Arrival }
+pub type Saved =
+  | fragment(key: MessageKey, size: Size, fragment_count: Int, arrival: inbox.Arrival)
+  | removal(key: MessageKey)
 
-// Moves the oldest delivery to the inbox, if it's among the first `durable_count` of this run.
+// Applies the oldest record to the inbox, if it's among the first `durable_count` of this run.
 pub fn State.confirm_next(edit self, durable_count: Int) -> Saved? {
-  // Just the deliveries that are durable reach the inbox, in order.
+  // Just the records that are durable reach the inbox, in order.
   claim (result is not none) == (old @saved_count < durable_count and old @backlog.size > 0)
   claim if result is none { identical(self, old self) }
   claim if result is not none {
     @saved_count == old @saved_count + 1
       and @backlog.size == old @backlog.size - 1
-      and every i, delivery in @backlog { delivery == (old @backlog)[i + 1] }
+      and every i, record in @backlog { record == (old @backlog)[i + 1] }
   }
 
-  // The inbox gets that fragment, once, and accepts it. Its answer is passed on, and is what the
-  // site will find.
+  // The inbox gets a fragment once, and accepts it. Its answer is passed on, and is what the site
+  // will find.
   claim Inbox.add.calls.size <= 1
-  claim if result is some(saved) {
-    oldest = (old @backlog)[0]
-    last Inbox.add(_, key, label, number, payload, at) returned answer
+  claim if result is some(:fragment(saved_key, _, _, arrival)) {
+    (old @backlog)[0] is :delivery(oldest)
+      and last Inbox.add(_, key, label, number, payload, at) returned answer
       and (key, label, number, at) == (oldest.key, oldest.label, oldest.number, oldest.at)
       and payload == oldest.payload
       and answer is not :unexpected
-      and (saved.key, saved.arrival) == (key, answer)
+      and (saved_key, arrival) == (key, answer)
       and @outcome(key) == answer
   }
 
   // A message is reported complete just when it enters the station's list of complete messages.
-  claim if result is some(saved) {
-    (saved.arrival is :completed)
-      == (@inbox.complete.has(saved.key) and not (old @inbox).complete.has(saved.key))
+  claim if result is some(:fragment(key, _, _, arrival)) {
+    (arrival is :completed) == (@inbox.complete.has(key) and not (old @inbox).complete.has(key))
+  }
+
+  // A removal drops the message that it names, and no other. Nothing else drops one.
+  claim if result is some(:removal(key)) {
+    (old @backlog)[0] == Record.removal(key) and @inbox.has_dropped_just(key, old @inbox)
+  } else {
+    @inbox.keeps_complete_of(old @inbox)
   }
 
   if @saved_count >= durable_count { return none }
-  Delivery { key, label, number, payload, at } = try @backlog.pop_front()
-  prove key == (old @backlog)[0].key
-  prove every i, delivery in @backlog { delivery == (old @backlog)[i + 1] and delivery.key != key }
-  @saving.swap_remove(key)
-  prove every delivery in @backlog { @saving.has(delivery.key) }
-  if @backlog.is_empty() { (@backlog, @saving) = (Deque(), Set()) }  // This frees their memory.
+  record = try @backlog.pop_front()
+  @saving.swap_remove(record.key())
+  @dropping.swap_remove(record.key())
+  if @backlog.is_empty() {
+    (@backlog, @saving, @dropping) = (Deque(), Set(), Set())  // This frees their memory.
+  }
+
   @saved_count += 1
-  arrival = @inbox.add(key, label, number, payload, at)
-  save_signal(key.site).wake_all()
-  Saved { key, size: label.size, fragment_count: number, arrival }
+  save_signal(record.key().site).wake_all()
+  match take record {
+    :delivery(Delivery { key, label, number, payload, at }) => {
+      arrival = @inbox.add(key, label, number, payload, at)
+      :fragment(key, label.size, number, arrival)
+    }
+    :removal(key) => {
+      _ = @inbox.drop(key)
+      :removal(key)
+    }
+    :partial(_, _) | :tombstone(_, _) => panic("only a checkpoint has these")
+  }
 }
 
 // Replays what an earlier run saved. Returns false if it doesn't follow on from the records before.
@@ -400,6 +458,17 @@ pub fn State.restore(edit self, take record: Record) -> Bool {
       and answer is not :unexpected
   }
 
+  // So does a removal. A tombstone's message can't be read either, and no other is dropped.
+  claim if result and old record is :removal(key) {
+    @inbox.has_dropped_just(key, old @inbox)
+  } else {
+    @inbox.keeps_complete_of(old @inbox)
+  }
+
+  claim if result and old record is :tombstone(key, label) {
+    @inbox.complete.get(key) == inbox.Complete { label, content: none }
+  }
+
   if not @backlog.is_empty() { return false }
   match take record {
     :delivery(Delivery { key, label, number, payload, at }) =>
@@ -410,14 +479,14 @@ pub fn State.restore(edit self, take record: Record) -> Bool {
   }
 }
 
-pub data Counts { complete: Size, partial: Size, unsaved: Size, saved_deliveries: Size }
+pub data Counts { complete: Size, partial: Size, unsaved: Size, saved_records: Size }
 
 pub fn State.counts(self) -> Counts {
   Counts {
     complete: @inbox.complete.size,
     partial: @inbox.partial.size,
     unsaved: @backlog.size,
-    saved_deliveries: @saved_count,
+    saved_records: @saved_count,
   }
 }
 
