@@ -398,6 +398,112 @@ test "a dropped message can't be sent again, and no other gets its id or its num
   })
 }
 
+test "of two operators who drop a message at once, one gets OK, and nobody sees it go sooner" {
+  with_server(() => {
+    lines = complete_three()
+    for name in ["first", "second"] { connect_to(name, 9000) }
+    set_disk_fault(:slow(500ms))
+    since = checkpoint()
+    for name in ["first", "second"] { _ = write_bytes(name, "DROP ridge 1\n", 0s) }
+    wait(100ms)
+    expect operate("READ ridge 1\nTRAIL 64 100\nMESSAGES")
+      == "OK 9\ndepth=142\nOK 4\nOK 3\n{lines.join("")}"
+    expect send("ridge", reading_offer) == "HAVE\n"
+    for name in ["first", "second"] { expect write_bytes(name, "", 0s).bytes().is_empty() }
+    expect checkpoint().at - since.at < 500 and not since.was_logged("dropped")
+
+    replies = ["first", "second"].map(name => send_and_listen(name, "", 1s))
+    expect replies.sorted() == ["ERR missing\n", "OK\n"]
+    expect since.log_lines().count(line => line.contains("message dropped")) == 1
+  })
+}
+
+test "of operators who race to drop the same messages, just one gets OK for each" {
+  with_server(() => {
+    lines = complete_three()
+    for i in 0..3 { connect_to("racer-{i}", 9000) }
+    replies = simulate(only: [], () => tasks.map_index(3, i => {
+      send_and_listen("racer-{i}", "DROP ridge 1\nDROP peak 1\nREAD ridge 1\n", 5s)
+        .lines()
+        .map(line => copy line)
+    }))
+
+    for i in 0..2 {
+      expect replies.map(reply => reply[i]).sorted() == ["ERR missing", "ERR missing", "OK"]
+    }
+
+    expect replies.all(reply => reply[2..] == ["ERR missing"])
+    expect operate("MESSAGES") == "OK 1\n{lines[1]}"
+  })
+}
+
+test "later commands wait for a DROP, and earlier replies don't" {
+  with_server(() => {
+    _ = complete("ridge", "depth=142")
+    queue_site("peak", "ok", 1)
+    set_disk_fault(:slow(1s))
+    expect operate("PARTIAL\nDROP ridge 1\nTRAIL 64 5000\nREAD ridge 1") == "OK 0\n"
+    expect receive("peak") == ""
+    expect send_and_listen("operator", "", 1s) == "OK\nOK 2\nERR missing\n"
+    expect receive("peak").starts_with("WINDOW 2 ")
+  })
+}
+
+test "a message whose last fragment is still being saved can't be dropped yet" {
+  with_server(() => {
+    give_window("ridge", "depth=142", 64)
+    set_disk_fault(:slow(1s))
+    expect send("ridge", fragment(1, 1, "depth=142")) == ""
+    expect operate("DROP ridge 1") == "ERR missing\n"
+    expect send_and_listen("ridge", "", 2s) == "COMPLETE 1\n"
+    expect operate("READ ridge 1") == "OK 9\ndepth=142\n"
+  })
+}
+
+test "a removal that can't be saved gets ERR disk, and the message stays until it is" {
+  fault = each(DiskFault.full, :error, :slow(30s))
+  with_server(() => {
+    lines = complete_three()
+    set_disk_fault(fault)
+    for name in ["first", "second"] {
+      connect_to(name, 9000)
+      since = checkpoint()
+      ending = write_bytes(name, "DROP ridge 1\nDROP ridge 2\n", 10s)
+      expect ending.bytes() == "ERR disk\n" and ending.is_closed()
+      expect since.was_logged(`error: a removal couldn't be saved in time site="ridge" id=1`)
+    }
+
+    expect operate("MESSAGES\nREAD ridge 1\nREAD ridge 2\nREAD peak 1")
+      == "OK 3\n{lines.join("")}OK 9\ndepth=142\nOK 6\nswe=38\nOK 9\ndepth=142\n"
+    expect operate("DROP ridge 3") == "ERR missing\n"
+
+    set_disk_fault(:ok)
+    if fault is :slow(time) { wait(time) }
+    expect write_bytes("operator", "DROP ridge 1\n", 10s).bytes() == "ERR missing\n"
+    restart(:sigkill)
+    expect operate("MESSAGES") == "OK 2\n{lines[1]}{lines[2]}"
+  })
+}
+
+test "a shutdown answers a DROP that's being saved" {
+  with_server(() => {
+    _ = complete("ridge", "depth=142")
+    set_disk_fault(:slow(1s))
+    expect operate("DROP ridge 1") == ""
+    since = checkpoint()
+    send_sigterm()
+    expect receive("operator") == "OK\n" and since.exit_codes() == [0]
+  })
+}
+
+test "DROP works while memory is short" {
+  with_server(() => {
+    _ = complete("ridge", "depth=142")
+    runtime.simulate_memory_shortage(true)
+    expect operate("DROP ridge 1\nMESSAGES") == "OK\nOK 0\n"
+  })
+}
+
 // ## The folder's size
 
 fn saved_files() -> List<List<u8>?> {
