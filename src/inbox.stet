@@ -49,7 +49,12 @@ pub fn Record.key(self) -> read MessageKey {
 pub type Inbox {
   pub readonly partial: Map<MessageKey, Partial> = Map(),
   pub readonly complete: Map<MessageKey, Complete> = Map(),  // in the order they were completed
+  pub readonly byte_count: Int = 0,
 }
+  claim @byte_count
+    == @partial.values().sum(message => message.bytes.size)
+      + @complete.values().sum(message => message.content?.bytes.size else 0)
+
   claim every key, _ in @partial { not @complete.has(key) }
 
   // A complete message has the checksum that its site gave for it.
@@ -201,12 +206,17 @@ pub fn Inbox.add(
   }
 
   bytes.extend(payload)
+  @byte_count += payload.size
   if bytes.size < label.size {
     @partial[key] = Partial { label, bytes, fragment_count: number }
     return :stored
   }
 
-  if crc.crc32(0, bytes) != label.checksum { return :corrupt }
+  if crc.crc32(0, bytes) != label.checksum {
+    @byte_count -= bytes.size
+    return :corrupt
+  }
+
   @complete[key] = Complete { label, content: Content { bytes, at } }
   :completed
 }
@@ -232,7 +242,8 @@ pub fn Inbox.drop(edit self, key: MessageKey) -> Bool {
   claim result == ((old @complete).get(key)?.content is not none)
   claim if result { @has_dropped_just(key, old self) } else { identical(self, old self) }
 
-  if @content(key) is none { return false }
+  content = @content(key) else return false
+  @byte_count -= content.bytes.size
   @complete[key].content = none
   true
 }
@@ -248,6 +259,7 @@ pub fn Inbox.restore_partial(edit self, key: MessageKey, take message: Partial) 
   claim identical(@complete, old @complete)
 
   if @partial.has(key) or @complete.has(key) { return false }
+  @byte_count += message.bytes.size
   @partial[key] = message
   true
 }

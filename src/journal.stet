@@ -39,7 +39,10 @@ pub fn run(folder: Path) {
         check_recovered(folder)
 
         // A crash may have cut a checkpoint short, and might do so in every run.
-        _ = tasks.within(max_startup_checkpoint_wait, () => compact(folder))
+        if log_size(folder) > allowed_size() {
+          _ = tasks.within(max_startup_checkpoint_wait, () => wal.checkpoint_now())
+        }
+
         config.run_until_servers_exit(() => _ = tasks.all(keep_saving, () => keep_compact(folder)))
       },
       () => wal.run_writer(dump, record => bytes.try_decode<Record>(record) is not none),
@@ -168,21 +171,20 @@ pub fn log_fields(key: MessageKey) -> List<(LogLine, LogLine)> {
 
 // ## Keeping the folder small
 
+// The log is rewritten once over half of it is waste, whether it has grown or messages have been
+// dropped. Left to itself it would be rewritten whenever it doubled, which delays replies and takes
+// memory.
 fn keep_compact(folder: Path) {
-  var allowed_size = 0
-  while batch_saved.wait_until(() => log_size(folder) > allowed_size) {
-    allowed_size = compact(folder)
+  var retry_size = 0
+  while batch_saved.wait_until(() => log_size(folder) > max(allowed_size(), retry_size)) {
+    retry_size = if wal.checkpoint_now() { 0 } else { log_size(folder) + min_waste }
   }
 }
 
-// Rewrites the log if over half of it is waste, and returns the size at which to look again. Left
-// to itself it would be rewritten whenever it doubled, which delays replies and takes memory.
-fn compact(folder: Path) -> Int {
+fn allowed_size() -> Int {
   counts = Station.counts()
   kept_size = Station.kept_bytes() + (counts.complete + counts.partial) * record_overhead
-  allowed_size = 2 * kept_size + min_waste
-  if log_size(folder) <= allowed_size or wal.checkpoint_now() { return allowed_size }
-  log_size(folder) + min_waste
+  2 * kept_size + min_waste
 }
 
 // If the disk can't say, it can't take a checkpoint either.

@@ -579,6 +579,77 @@ test "messages that are being saved as the log is rewritten are kept, once each 
   })
 }
 
+// Drops the site's messages from `first_id` on, and waits for the replies.
+fn drop_messages(site: Str, first_id: Int, count: Int) {
+  commands = List.filled_by(count, i => "DROP {site} {first_id + i}\n").join("")
+  expect write_bytes("operator", commands, 10s).bytes() == "OK\n".repeat(count)
+}
+
+test "the folder stays small if each message is dropped once the next is complete" {
+  with_server(() => {
+    expect send("ridge", "SITE ridge\n") == "OK\n"
+    for id in 1..=300 {
+      expect send("ridge", "{offer(id, large_message(id))}QUEUE\n") == "OK 0\nQUEUED 1\n"
+      expect operate("TRAIL 60008 1500") == "OK {id}\n"
+      expect receive("ridge").starts_with("WINDOW {id} ")
+      expect send("ridge", fragment(u32(id), 1, large_message(id))) == "COMPLETE {id}\n"
+      if id > 1 { drop_messages("ridge", id - 1, 1) }
+    }
+
+    for _ in 0..2 {
+      expect folder_size() < 5_000_000
+      expect untimed(operate("MESSAGES")) == "OK 1\n300 ridge 300 size=60000\n"
+      restart(:sigkill, [])
+    }
+  })
+}
+
+test "dropping shrinks the folder though nothing more arrives, and the messages stay known" {
+  stop = each(Stop.all)
+  with_server(() => {
+    for i in 0..6 { send_large_messages("site-{i}", 0) }
+    wait(1s)
+    expect folder_size() > 3_600_000
+    for i in reverse 0..6 { drop_messages("site-{i}", 0, 10) }
+    wait(1s)
+    expect folder_size() < 1200 << 10
+
+    restart(stop, [])
+    expect send("redial", "SITE site-5\n{offer(0, large_message(0))}{offer(1, "x")}")
+      == "OK\nHAVE\nERR conflict\n"
+    time = complete("peak", "ok")
+    expect operate("MESSAGES") == "OK 1\n61 peak 1 size=2 at={time}\n"
+  })
+}
+
+test "messages that are dropped as the log is rewritten stay dropped, and the rest are kept" {
+  sync_time = each(10ms, 300ms, 700ms)
+  with_server(() => {
+    // The checkpoint is large enough to pause for the disk, after it has written site-0's messages
+    // and before site-9's.
+    for i in 0..10 { send_large_messages("site-{i}", 0) }
+    for i in 0..11 { send_large_messages("garbler-{i}", 0, is_garbled: true) }
+    set_disk_fault(:slow(sync_time))
+    send_large_messages("garbler", 0, is_garbled: true)
+    _ = tasks.map(["site-0", "site-9"], site => {
+      connect_to("dropper-{site}", 9000)
+      for id in 0..10 {
+        expect write_bytes("dropper-{site}", "DROP {site} {id}\n", 10s).bytes() == "OK\n"
+      }
+    })
+
+    wait(20s)
+    expect folder_size() < 7_000_000
+    listing = operate("MESSAGES")
+    lines = List.filled_by(80, i => "{i + 11} site-{i / 10 + 1} {i % 10} size=60000\n")
+    expect untimed(listing) == "OK 80\n{lines.join("")}"
+
+    set_disk_fault(:ok)
+    restart(:power_cut, [])
+    expect operate("MESSAGES") == listing
+  })
+}
+
 // ## Starting
 
 const other_ports = "--listen 127.0.0.1:8091 --control 127.0.0.1:9001"

@@ -490,12 +490,7 @@ pub fn State.counts(self) -> Counts {
   }
 }
 
-pub fn State.kept_bytes(self) -> Int {
-  var total = 0
-  for _, message in @inbox.complete { total += message.content?.bytes.size else 0 }
-  for _, message in @inbox.partial { total += message.bytes.size }
-  total
-}
+pub fn State.kept_bytes(self) -> Int { @inbox.byte_count }
 
 // The complete message at that position, as if it had come in one fragment.
 pub fn State.complete_record(self, position: Size) -> Record {
