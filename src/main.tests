@@ -775,6 +775,7 @@ type Action =
   | garble(Ridge)
   | hang_up(Ridge)
   | redial(Ridge)
+  | drop(Ridge, is_second: Bool)
   | silence
   | restart(is_power_cut: Bool)
 
@@ -818,6 +819,10 @@ fn act(edit master: Model, action: Action) -> (Ridge, List<u8>)? {
       expect send(master.connection(ridge), "SITE {ridge.name}\n")
         == replace(edit master.links[Int(ridge)].unread, "")
       if was_connected { expect_replaced(earlier) }
+    }
+    :drop(ridge, is_second) => {
+      id = if is_second { 1 } else { 0 }
+      expect operate("DROP {ridge.name} {id}") == master.drop(ridge, id)
     }
     :silence => {
       wait(62s)

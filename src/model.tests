@@ -28,6 +28,7 @@ pub type Model {
   redial_counts: List<Int> = List.filled(3, 0),                                // by ridge
   trails: List<Trail> = [],
   completed: List<(Ridge, Int, Text)> = [],
+  dropped: List<(Ridge, Int)> = [],
 }
 
 pub fn new() -> Model { Model {} }
@@ -138,6 +139,17 @@ pub fn Model.transmit(edit self, ridge: Ridge, bytes: Str, time: Str) {
   @tell(ridge, if is_complete { "COMPLETE {id}" } else { "CORRUPT {id}" })
 }
 
+fn Model.can_read(self, ridge: Ridge, id: Int) -> Bool {
+  @messages[Int(ridge)][id].is_complete and not @dropped.has((ridge, id))
+}
+
+// Returns the reply.
+pub fn Model.drop(edit self, ridge: Ridge, id: Int) -> Text {
+  if not @can_read(ridge, id) { return "ERR missing\n" }
+  @dropped.push((ridge, id))
+  "OK\n"
+}
+
 // ## What operators see
 
 fn listing(lines: [Text], totals: Str = "") -> Text {
@@ -158,6 +170,7 @@ pub fn Model.views(self) -> List<(Text, Text)> {
   }
 
   for at, (ridge, id, time) in @completed {
+    if not @can_read(ridge, id) { continue }
     complete.push("{at + 1} {ridge.name} {id} size={reading(ridge, id).size} at={time}")
   }
 
@@ -165,7 +178,7 @@ pub fn Model.views(self) -> List<(Text, Text)> {
   for ridge in Ridge.all {
     for id, message in @messages[Int(ridge)] {
       whole = reading(ridge, id)
-      reply = if message.is_complete { "OK {whole.size}\n{whole}\n" } else { "ERR missing\n" }
+      reply = if @can_read(ridge, id) { "OK {whole.size}\n{whole}\n" } else { "ERR missing\n" }
       views.push(("READ {ridge.name} {id}", reply))
       if 0 < message.got.size < whole.size {
         progress = "received={message.got.size} fragments={message.fragment_count}"
@@ -178,6 +191,6 @@ pub fn Model.views(self) -> List<(Text, Text)> {
   views.push(("WINDOWS", listing(windows, " announced={@trails.size} taken={windows.size}")))
   views.push(("PARTIAL", listing(partial)))
   views.push(("MESSAGES", listing(complete)))
-  views.push(("MESSAGES 1", listing(complete[min(1, complete.size)..])))
+  views.push(("MESSAGES 1", listing(complete.filter(line => not line.starts_with("1 ")))))
   views
 }

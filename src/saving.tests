@@ -460,6 +460,24 @@ test "a message whose last fragment is still being saved can't be dropped yet" {
   })
 }
 
+test "a site is told COMPLETE even if a DROP races with its last fragment" {
+  with_server(() => {
+    give_window_for("ridge", 1, 60_000)
+    since = checkpoint()
+    replies = simulate(
+      only: [],
+      () => tasks.all(
+        () => send_and_listen("ridge", fragment(0, 1, "x"), 5s),
+        () => send_and_listen("operator", "DROP ridge 0\n".repeat(3), 5s),
+      ),
+    )
+
+    expect replies.0 == "COMPLETE 0\n"
+    expect (replies.1 + operate("DROP ridge 0")).count("OK") == 1
+    expect since.log_lines().count(line => line.contains("message dropped")) == 1
+  })
+}
+
 test "a removal that can't be saved gets ERR disk, and the message stays until it is" {
   fault = each(DiskFault.full, :error, :slow(30s))
   with_server(() => {
@@ -501,6 +519,46 @@ test "DROP works while memory is short" {
     _ = complete("ridge", "depth=142")
     runtime.simulate_memory_shortage(true)
     expect operate("DROP ridge 1\nMESSAGES") == "OK\nOK 0\n"
+  })
+}
+
+test "whatever fails, a message that was seen to go stays gone, and no other goes" {
+  set_time_limit(120s)
+  is_rewrite_due = each(false, true)
+  with_server(() => {
+    lines = complete_three()
+    if is_rewrite_due {
+      // The log's file grows in steps, to 1.35 MB. That's due a rewrite once col has two messages.
+      send_large_messages("col", 0)
+      send_large_messages("garbler", 0, is_garbled: true, count: 8)
+      wait(1s)
+      drop_messages("col", 3, 7)
+    }
+
+    expect (folder_size() > 1 << 20) == is_rewrite_due
+    for name in ["first", "second"] { connect_to(name, 9000) }
+    commands: List<(Text, Text)> = [
+      ("first", "DROP col 0\nDROP ridge 1\n"),
+      ("second", "DROP ridge 1\n"),
+    ]
+    (told, seen) = simulate(() => {
+      replies = tasks.map(commands, ((name, command)) => send(name, command))
+      (replies, operate("READ ridge 1"))
+    })
+
+    answers = [told[0].cut('\n').1 else "", told[1][..]]
+    expect answers.count(answer => answer == "OK\n") <= 1
+    restart(:power_cut)
+    if seen == "ERR missing\n" or answers.has("OK\n") or answers.has("ERR missing\n") {
+      expect operate("READ ridge 1") == "ERR missing\n"
+    }
+
+    if told[0].starts_with("OK\n") { expect operate("READ col 0") == "ERR missing\n" }
+    _ = send_and_listen("operator", "DROP col 0\nDROP ridge 1\n", 1s)
+    if is_rewrite_due { drop_messages("col", 1, 2) }
+    expect operate("MESSAGES") == "OK 2\n{lines[1]}{lines[2]}"
+    expect folder_size() < 1 << 20
+    expect send("ridge", "SITE ridge\n{reading_offer}") == "OK\nHAVE\n"
   })
 }
 
