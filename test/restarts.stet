@@ -1,11 +1,13 @@
-// Kills the built server at random moments, and restarts it with its memory full.
+// Kills the built server at random moments, restarts it with its memory full, and drops messages to
+// make room.
 import exec
 import io
 import net
 import tasks
 import ./support/harness {
-  Client, arguments, dial, ensure, ensure_arrived, fill_memory, free_port, largest_message, noise,
-  numbers_in, program, sign_on, start_server, stop_server, with_memory,
+  Client, arguments, bulk_name, ensure_read, largest_budget, use_window, dial, ensure,
+  ensure_arrived, fill_memory, free_port, largest_message, noise, numbers_in, program, sign_on,
+  start_server, stop_server, with_memory,
 }
 
 const site_count = 5
@@ -17,6 +19,9 @@ fn main() {
   survive_kills(port)
   restart_when_full(port, "256M", largest_message, "64M")
   restart_when_full(port, "40M", 1, "16M")
+  drop_through_kills(port)
+  drop_to_make_room(port)
+  drop_the_smallest_when_full(port)
 }
 
 fn kill_server(server: exec.Child) {
@@ -137,7 +142,7 @@ fn ensure_kept(port: net.Port, messages: [List<u8>]) {
   }
 
   ensure("{listed} listed", "{messages.size} listed")
-  ensure_arrived(edit operator, harness.bulk_name, messages.first_items(5000))
+  ensure_arrived(edit operator, bulk_name, messages.first_items(5000))
 }
 
 fn restart_when_full(port: net.Port, limit: Setting, size: Int, lower_limit: Setting) {
@@ -159,5 +164,94 @@ fn restart_when_full(port: net.Port, limit: Setting, size: Int, lower_limit: Set
   third = start_server(port, limit)
   ensure_kept(port, completed)
   stop_server(third)
+  io.remove_tree("data")
+}
+
+// ## Dropping
+
+fn drop_bulk(edit operator: Client, id: Int) -> Text { operator.ask("DROP {bulk_name} {id}") }
+
+fn listed_ids(edit operator: Client) -> List<Int> {
+  operator.list("MESSAGES").map(line => numbers_in(line)[1])
+}
+
+// The log is rewritten each time that half of what's left has been dropped.
+fn drop_through_kills(port: net.Port) {
+  messages = List.filled_by(1000, seed => noise(seed, largest_message))
+  var server = start_server(port, "64M"), operator = dial(port + 1), dropped_count = 0
+  count = fill_memory(port, edit operator, messages)
+  while dropped_count < count {
+    (dropped_count, _) = tasks.all(
+      () => drop_until_killed(port, dropped_count, count),
+      () => {
+        _ = tasks.sleep(1ms * (1 + Random.below(60)))
+        kill_server(server)
+      },
+    )
+
+    // The DROP that wasn't answered may have counted.
+    server = start_server(port, "64M")
+    operator = dial(port + 1)
+    ids = listed_ids(edit operator)
+    if ids.size == count - dropped_count - 1 { dropped_count += 1 }
+    ensure("{ids}", "{List.filled_by(count - dropped_count, i => dropped_count + i)}")
+  }
+
+  if io.list("data").sum(entry => entry.stat.size) > 2 << 20 { panic("the folder didn't shrink") }
+  stop_server(server)
+  io.remove_tree("data")
+}
+
+// Drops the messages in order from `first_id`, and returns the first id that didn't get OK.
+fn drop_until_killed(port: net.Port, first_id: Int, end_id: Int) -> Int {
+  var operator = dial(port + 1) catch _ { return first_id }
+  for id in first_id..end_id {
+    ensure(drop_bulk(edit operator, id) catch _ { return id }, "OK")
+  }
+
+  end_id
+}
+
+fn drop_to_make_room(port: net.Port) {
+  messages = List.filled_by(3200, seed => noise(seed, largest_message))
+  first = start_server(port, "256M")
+  var operator = dial(port + 1)
+  count = fill_memory(port, edit operator, messages)
+  for id in 0..1000 { ensure(drop_bulk(edit operator, id), "OK") }
+  ensure("{listed_ids(edit operator)}", "{List.filled_by(1000, i => 1000 + i)}")
+
+  var peak = sign_on(port, "peak", messages[..500]), completed = 0
+  while completed < 500 {
+    ensure(peak.ask("QUEUE"), "QUEUED 1")
+    completed += use_window(edit peak, edit operator, messages, largest_budget)
+  }
+
+  kill_server(first)
+  second = start_server(port, "256M")
+  operator = dial(port + 1)
+  for id in 0..1000 { ensure(operator.ask("READ {bulk_name} {id}"), "ERR missing") }
+  for id in 1000..count { ensure_read(edit operator, bulk_name, id, messages[id]) }
+  ensure_arrived(edit operator, "peak", messages[..500])
+  stop_server(second)
+  io.remove_tree("data")
+}
+
+// These free almost nothing, so dropping them mustn't need memory of its own.
+fn drop_the_smallest_when_full(port: net.Port) {
+  first = start_server(port, "16M")
+  var operator = dial(port + 1)
+  count = fill_memory(port, edit operator, List.filled(200_000, noise(0, 1)))
+
+  // This limit allows 16 operators at once.
+  _ = tasks.map_index(12, share => {
+    var dropper = dial(port + 1)
+    for id in share..count - 1 by 12 { ensure(drop_bulk(edit dropper, id), "OK") }
+  })
+
+  kill_server(first)
+  second = start_server(port, "16M")
+  operator = dial(port + 1)
+  ensure("{listed_ids(edit operator)}", "[{count - 1}]")
+  stop_server(second)
   io.remove_tree("data")
 }

@@ -19,6 +19,7 @@ fn main() {
   port = free_port()
   with_delays(port, "1G", "fsync,fdatasync", "delay_enter=200ms", (edit operator) => {
     send_a_thousand_at_once(port, edit operator)
+    drop_twice_at_once(port, edit operator)
     keep_time_through_a_rewrite(port, edit operator)
   })
 
@@ -77,6 +78,22 @@ fn send_a_thousand_at_once(port: net.Port, edit operator: Client) {
   send_burst(edit peak, edit operator, [noise(0, 9)], "64 100")
   for id in 0..1000 { ensure(ridge.line(), "COMPLETE {id}") }
   ensure(peak.line(), "COMPLETE 0")
+}
+
+// The third operator's replies are from before the removal, so they didn't wait for its sync.
+fn drop_twice_at_once(port: net.Port, edit operator: Client) {
+  var droppers = List.filled_by(2, _ => dial(port + 1))
+  for edit dropper in droppers {
+    dropper.connection.send("DROP peak 0\n")
+    dropper.connection.flush()
+  }
+
+  _ = tasks.sleep(20ms)
+  ensure(operator.ask("TRAIL 64 1"), "OK 3")
+  harness.ensure_read(edit operator, "peak", 0, noise(0, 9))
+  replies = List.filled_by(2, i => droppers[i].line())
+  ensure(replies.sorted().join(","), "ERR missing,OK")
+  ensure(operator.ask("READ peak 0"), "ERR missing")
 }
 
 // A rewrite ends with several blocking syncs in a row.

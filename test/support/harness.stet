@@ -158,11 +158,13 @@ pub fn fill_memory(port: net.Port, edit operator: Client, messages: [List<u8>]) 
 }
 
 pub fn ensure_arrived(edit operator: Client, name: Str, messages: [List<u8>]) {
-  for id, bytes in messages {
-    ensure(operator.ask("READ {name} {id}"), "OK {bytes.size}")
-    if operator.connection.read_exact(bytes.size) != bytes { panic("a message was changed") }
-    ensure(operator.line(), "")
-  }
+  for id, bytes in messages { ensure_read(edit operator, name, id, bytes) }
+}
+
+pub fn ensure_read(edit operator: Client, name: Str, id: Int, bytes: [u8]) {
+  ensure(operator.ask("READ {name} {id}"), "OK {bytes.size}")
+  if operator.connection.read_exact(bytes.size) != bytes { panic("a message was changed") }
+  ensure(operator.line(), "")
 }
 
 pub fn noise(seed: Int, size: Int) -> List<u8> {
