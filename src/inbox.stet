@@ -50,7 +50,11 @@ pub type Inbox {
   pub readonly partial: Map<MessageKey, Partial> = Map(),
   pub readonly complete: Map<MessageKey, Complete> = Map(),  // in the order they were completed
   pub readonly byte_count: Int = 0,
+  pub readonly oldest_kept: Size = 0,  // where listings start, so old drops don't slow them down
 }
+  claim @oldest_kept <= @complete.size
+    and every i in 0..@oldest_kept { @complete.entry_list()[i].value.content is none }
+
   claim @byte_count
     == @partial.values().sum(message => message.bytes.size)
       + @complete.values().sum(message => message.content?.bytes.size else 0)
@@ -245,7 +249,15 @@ pub fn Inbox.drop(edit self, key: MessageKey) -> Bool {
   content = @content(key) else return false
   @byte_count -= content.bytes.size
   @complete[key].content = none
+  @oldest_kept = next_kept(@complete, @oldest_kept)
   true
+}
+
+// The position of the first message from `start` on that hasn't been dropped, or else the end.
+fn next_kept(messages: Map<MessageKey, Complete>, start: Size) -> Size {
+  var position = start
+  while position < messages.size and messages.value_at(position).content is none { position += 1 }
+  position
 }
 
 // Puts back a message that was saved in part. Returns false if there's one with that key already.
@@ -277,6 +289,7 @@ pub fn Inbox.restore_dropped(edit self, key: MessageKey, label: Label) -> Bool {
 
   if @partial.has(key) or @complete.has(key) { return false }
   @complete[key] = Complete { label, content: none }
+  @oldest_kept = next_kept(@complete, @oldest_kept)
   true
 }
 

@@ -587,7 +587,7 @@ pub fn State.complete_messages(self, after: Size, limit: Size) -> List<Listed> {
   }
 
   var page = List<Listed>()
-  for i in after..@inbox.complete.size {
+  for i in max(after, @inbox.oldest_kept)..@inbox.complete.size {
     if page.size == limit { break }
     content = @inbox.complete.value_at(i).content else continue
     key = @inbox.complete.key_at(i)

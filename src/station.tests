@@ -59,6 +59,9 @@ test "a checkpoint's records rebuild the messages, dropped or not" (is_dropped: 
   var loaded = new()
   for i in 0..is_dropped.size { expect loaded.restore(state.complete_record(i)) }
   expect loaded.inbox.complete.entry_list() == state.inbox.complete.entry_list()
+
+  oldest_kept = is_dropped.find(false) else is_dropped.size
+  expect state.inbox.oldest_kept == oldest_kept and loaded.inbox.oldest_kept == oldest_kept
 }
 
 test "a site that redials counts once toward the memory" {
