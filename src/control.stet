@@ -134,6 +134,19 @@ fn read_message(key: MessageKey) -> List<u8> {
 }
 
 fn drop_message(edit connection: Connection, key: MessageKey) {
+  // It asks for the removal of just that message.
+  claim before Station.request_drop(asked) { asked == key }
+
+  // OK goes only to the operator whose request was accepted, and nobody hears of the removal until
+  // the message is gone from what's saved.
+  claim before Connection.send(_, bytes) {
+    last Station.request_drop returned answer
+      and bytes == (if answer is :accepted { "OK\n" } else { "ERR missing\n" })
+      and (answer is :missing or last Station.is_dropped(key) returned true)
+  }
+
+  claim if succeeds { Connection.send called }
+
   request = Station.request_drop(key)
 
   // One that's repeated waits too, since ERR missing would tell of the removal.

@@ -49,7 +49,7 @@ pub fn Record.key(self) -> read MessageKey {
 pub type Inbox {
   pub readonly partial: Map<MessageKey, Partial> = Map(),
   pub readonly complete: Map<MessageKey, Complete> = Map(),  // in the order they were completed
-  pub readonly byte_count: Int = 0,
+  pub readonly byte_count: i128 = 0,
   pub readonly oldest_kept: Size = 0,  // where listings start, so old drops don't slow them down
 }
   claim @oldest_kept <= @complete.size

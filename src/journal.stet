@@ -183,7 +183,7 @@ fn keep_compact(folder: Path) {
 
 fn allowed_size() -> Int {
   counts = Station.counts()
-  kept_size = Station.kept_bytes() + (counts.complete + counts.partial) * record_overhead
+  kept_size = Int(Station.kept_bytes()) + (counts.complete + counts.partial) * record_overhead
   2 * kept_size + min_waste
 }
 

@@ -23,6 +23,9 @@ claim never uses Station.confirm_next except [journal.save_batch]
 claim never uses Station.restore except [journal.load]
 claim never uses wal.write except [journal.write_batch]
 
+// Only an operator's DROP removes a message.
+claim never uses Station.request_drop except [control.drop_message]
+
 data Options {
   listen: net.Address,   // where sites connect
   control: net.Address,  // where operators and the trail detector connect

@@ -82,6 +82,8 @@ pub type State {
     } and every j in 0..i { @backlog[j].key() != record.key() }
   }
 
+  claim every key in @dropping { @backlog.has(:removal(key)) }
+
   // It stays there, under the same number, until it's saved.
   claim every method except [receive, request_drop, confirm_next] { @backlog == old @backlog }
   claim every method except [confirm_next] { @saved_count == old @saved_count }
@@ -426,8 +428,26 @@ pub fn State.confirm_next(edit self, durable_count: Int) -> Saved? {
 
   if @saved_count >= durable_count { return none }
   record = try @backlog.pop_front()
+  prove record == (old @backlog)[0]
+  prove every i, later in @backlog {
+    later == (old @backlog)[i + 1] and later.key() != record.key()
+  }
+
   @saving.swap_remove(record.key())
   @dropping.swap_remove(record.key())
+  prove every later in @backlog {
+    if later is :delivery(delivery) { @saving.has(delivery.key) }
+  }
+
+  prove every later in @backlog {
+    if later is :removal(key) { @dropping.has(key) }
+  }
+
+  prove every key in @dropping { @backlog.has(:removal(key)) }
+  prove every i, later in @backlog {
+    every j in 0..i { @backlog[j].key() != later.key() }
+  }
+
   if @backlog.is_empty() {
     (@backlog, @saving, @dropping) = (Deque(), Set(), Set())  // This frees their memory.
   }
@@ -490,7 +510,7 @@ pub fn State.counts(self) -> Counts {
   }
 }
 
-pub fn State.kept_bytes(self) -> Int { @inbox.byte_count }
+pub fn State.kept_bytes(self) -> i128 { @inbox.byte_count }
 
 // The complete message at that position, as if it had come in one fragment.
 pub fn State.complete_record(self, position: Size) -> Record {
