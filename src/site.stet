@@ -218,6 +218,21 @@ fn Site.take_turn(edit self, edit connection: Connection) {
     if Site.deliver called { last Site.reply_to returned reply and bytes == reply }
   }
 
+  // The nth reply is to the nth fragment, and is LATE just when the station found that one late.
+  claim before Site.reply_to(_, receipt) {
+    Site.reply_to.calls.size < Station.receive.calls.size
+      and is_receipt_for(receipt, Station.receive.calls[Site.reply_to.calls.size])
+  }
+
+  claim before Connection.send(_, bytes) {
+    if Site.deliver called {
+      last Site.reply_to(_, receipt) returned _ and bytes.starts_with("LATE ") == receipt.is_late
+    }
+  }
+
+  // A turn that ends well has answered every fragment.
+  claim if succeeds { Site.reply_to.calls.size == Station.receive.calls.size }
+
   unsent = @pending.map(offer => @progress(offer))
   turn = wait_for_window(edit connection, @session, unsent)
   plan = fragments.plan(unsent, turn.budget)
@@ -240,6 +255,25 @@ fn Site.take_turn(edit self, edit connection: Connection) {
   @answer_all(edit connection, edit unanswered)
 }
 
+spec fn is_receipt_for(receipt: Receipt, call: CallOf<Station.receive>) -> Bool {
+  (receipt.id, receipt.number) == (call.args.id, call.args.number)
+    and receipt.is_late == (call.result is some(:late))
+}
+
+// `unanswered` has the receipt of each fragment that has had no reply, in order.
+spec fn has_unanswered_receipts(unanswered: Deque<Receipt>) -> Bool {
+  Site.reply_to.calls.size + unanswered.size == Station.receive.calls.size
+    and every i, receipt in unanswered {
+      is_receipt_for(receipt, Station.receive.calls[Site.reply_to.calls.size + i])
+    }
+}
+
+// Each reply so far has taken one receipt from the front of `earlier`, which leaves `unanswered`.
+spec fn is_rest_of(unanswered: Deque<Receipt>, earlier: Deque<Receipt>) -> Bool {
+  Site.reply_to.calls.size + unanswered.size == earlier.size
+    and every i, receipt in unanswered { receipt == earlier[Site.reply_to.calls.size + i] }
+}
+
 fn Site.read_fragments(
   edit self,
   edit connection: Connection,
@@ -247,8 +281,17 @@ fn Site.read_fragments(
   plan: [Fragment],
   edit unanswered: Deque<Receipt>,
 ) {
+  proved require unanswered.is_empty()
+  claim has_unanswered_receipts(unanswered)
+  claim before Site.reply_to(_, receipt) {
+    Site.reply_to.calls.size < Station.receive.calls.size
+      and is_receipt_for(receipt, Station.receive.calls[Site.reply_to.calls.size])
+  }
+
   // A fragment is read even if the window has faded, so that the site can stay connected.
   for fragment in plan {
+    invariant has_unanswered_receipts(unanswered)
+
     header = @read_while_answering(edit connection, fragments.header_size, edit unanswered)
     if header != fragment.header() { fail UnaskedInput {} }
     payload = @read_while_answering(edit connection, fragment.length, edit unanswered)
@@ -267,7 +310,14 @@ fn Site.read_while_answering(
   size: Size,
   edit unanswered: Deque<Receipt>,
 ) -> List<u8> {
+  claim is_rest_of(unanswered, old unanswered)
+  claim before Site.reply_to(_, receipt) {
+    (old unanswered).get(Site.reply_to.calls.size) == receipt
+  }
+
   while connection.buffered_size() < size and unanswered.first() is some(oldest) {
+    invariant is_rest_of(unanswered, old unanswered)
+
     if @can_answer(oldest) {
       @answer_ready(edit connection, edit unanswered)
     } else {
@@ -290,7 +340,15 @@ fn Site.can_answer(self, receipt: Receipt) -> Bool {
 }
 
 fn Site.answer_all(edit self, edit connection: Connection, edit unanswered: Deque<Receipt>) {
+  claim if succeeds { unanswered.is_empty() }
+  claim is_rest_of(unanswered, old unanswered)
+  claim before Site.reply_to(_, receipt) {
+    (old unanswered).get(Site.reply_to.calls.size) == receipt
+  }
+
   while unanswered.first() is some(oldest) {
+    invariant is_rest_of(unanswered, old unanswered)
+
     @wait_for_save(edit connection, oldest.id, oldest.due_by)
     @answer_ready(edit connection, edit unanswered)
   }
@@ -298,7 +356,14 @@ fn Site.answer_all(edit self, edit connection: Connection, edit unanswered: Dequ
 
 // Sends the replies that are ready, up to the first that isn't.
 fn Site.answer_ready(edit self, edit connection: Connection, edit unanswered: Deque<Receipt>) {
+  claim is_rest_of(unanswered, old unanswered)
+  claim before Site.reply_to(_, receipt) {
+    (old unanswered).get(Site.reply_to.calls.size) == receipt
+  }
+
   while unanswered.first() is some(oldest) and @can_answer(oldest) {
+    invariant is_rest_of(unanswered, old unanswered)
+
     check_connected(@session)
     reply = @reply_to(oldest)
     _ = unanswered.pop_front()
