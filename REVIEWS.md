@@ -81,3 +81,64 @@ Each of these was seen, and is or may be deliberate.
 - **A rewrite on a slow disk gives `ERR disk`.** With 1.5 s for each sync, one site got it.
 - **There's no sign-in.** A stranger who gives a site's name replaces it, and anyone at the operators'
   address can drop any message.
+
+## 2027-01-07, of 6c931b9
+
+The code is as it was for the review above, so its two bugs stand. Tried on the built server:
+- About 2,300 changed bytes, cuts and missing files, in folders left by a kill, a stop, a rewrite and a
+  start after a crash. Each was refused, harmless, or within README.md's "Damage that goes unnoticed".
+- One failed write, sync, truncation or stat at each of about 350 points, from the start to the end of a
+  rewrite. Failed reads and kills during a start, two minutes of a full, read-only or hung disk, and the
+  log's files removed or renamed while in use. Nothing was lost. Bug 2 above also follows a failed sync or
+  truncation.
+- 260 random runs of filling, dropping and restarting at 16M to 64M, with whole messages only.
+- Queues of 300 sites, most of which closed, reset, half closed, spoke or redialed just before a burst of
+  trails. All 6,763 windows went to the right site. 450,000 broken connections leaked no memory.
+- A turn after 65 s in the queue, a turn that outlasts a 60 s window, messages that look like HTTP or TLS,
+  ports that are in use, odd names for the folder, and few file descriptors.
+
+### Bugs
+
+**1. A master that filled its memory can refuse to start again, even with no split message and no
+rewrite.** This is the failure of bug 1 above, without either thing that its two ways need, so check a
+cure against these steps too. On a fresh folder with `STET_MEMORY=41M`, every message goes whole through
+`TRAIL 1000000 5000`, with as many in each window as fit, up to 1,000. Each site hangs up when it's done.
+1. `ridge` sends 239 messages of 60,000 bytes.
+2. `upper-ridge-snow-pillow-site-7` sends messages of 9 bytes until `ERR full` (about 65,000).
+3. `DROP ridge 1` to `DROP ridge 239` each get `OK`.
+4. `big` sends messages of 2,049 bytes until `ERR full` (about 5,600). The log is still in `messages.0`.
+5. Stop the master with SIGTERM, and start it with the same limit.
+
+It should start, with every message, since NOTES.md says that "a master that stopped while memory was short
+starts again under the same limit".
+
+In 7 runs of 10 it exited with 1, saying `what's saved doesn't fit the memory limit`, and usually did so at
+every try. Nothing is lost: with 42M it starts and lists every message. It does start if steps 3 and 4 are
+left out. This way is rare. It came up in 3 of the 260 random runs, at 18M, 37M and 41M, and not in 25
+runs like the steps above at 64M to 256M.
+
+### For the owner to decide
+
+Each of these was seen, and is or may be deliberate.
+- **A slow disk does cost airtime if standard error goes to a file on it.** With 500 ms for each write to
+  that file, `TRAIL 64 800` was answered after 0.5 s, `WINDOW` came after 1 s, and a fragment that was sent
+  at once got `LATE`. A 400 ms trail reached no site. That's the library's way of logging, but NOTES.md's
+  rule 16 makes no exception for it. A pipe that nobody read held nothing up.
+- **One large fragment that doesn't fit the disk blocks every `DROP`.** With files limited to 1,000,000
+  bytes and 31 KB of that left, a 60,000-byte fragment got `ERR disk`. So then did each `DROP`, and another
+  site's 9-byte reading. After a restart under the same limit, those succeeded.
+- **The sites' address holds only one connection for each MB of the limit,** and README.md doesn't say so.
+  That was 64 at 64M and 256 at 256M with no messages kept, and 352 at 1G with 1,024 file descriptors. A
+  queued site may wait for ever, so one caller who queues under that many names gets every other greeting
+  `ERR full`, even a redial.
+- **A trail detector that's quiet for its first minute is disconnected.** Its first `TRAIL`, 62 s after it
+  connected, opened no window. NOTES.md implies this, but README.md doesn't tell it to send a command first.
+- **The front site can be given a window that's about to fade while a fresh one is open.** It got one with
+  50 ms left, its fragment was `LATE`, and the site behind it got the one with 2 s.
+- **Each `DROP` on a connection takes a sync of its own.** With 50 ms for a sync, 1,000 messages arrived in
+  0.2 s, and 1,000 pipelined `DROP`s of them took 51 s.
+- **Operators who stop reading can get another operator cut off.** With the memory full and every other
+  operator's connection stalled on long replies, a `MESSAGES` was reset with no `ERR full`, in 2 runs of 12.
+  Sixty operators who kept reading had no trouble.
+- **A log that loses its end after a crash can lose answered messages without a word.** Cut at the end of a
+  record, it started with three of five messages and logged no warning. README.md allows this.
