@@ -6,8 +6,8 @@ import net
 import tasks
 import ./support/harness {
   Client, arguments, bulk_name, ensure_read, largest_budget, use_window, dial, ensure,
-  ensure_arrived, fill_memory, free_port, largest_message, noise, numbers_in, program, sign_on,
-  start_server, stop_server, with_memory,
+  ensure_arrived, fill_memory, free_port, kill_server, largest_message, noise, numbers_in, program,
+  sign_on, start_server, stop_server, with_memory,
 }
 
 const site_count = 5
@@ -22,10 +22,6 @@ fn main() {
   drop_through_kills(port)
   drop_to_make_room(port)
   drop_the_smallest_when_full(port)
-}
-
-fn kill_server(server: exec.Child) {
-  if exec.stop(server, :kill, 10s) is :exited(_) { panic("the server had stopped by itself") }
 }
 
 // ## Kills

@@ -43,6 +43,10 @@ pub fn stop_server(server: exec.Child) {
   if exec.stop(server, :term, 10s) is not :exited(0) { panic("the server didn't stop cleanly") }
 }
 
+pub fn kill_server(server: exec.Child) {
+  if exec.stop(server, :kill, 10s) is :exited(_) { panic("the server had stopped by itself") }
+}
+
 // Runs `work` against a server with an empty folder.
 pub fn with_server<E>(port: net.Port, memory_limit: Setting, work: fn(edit Client) fails E) {
   server = start_server(port, memory_limit)
