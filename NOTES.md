@@ -1,10 +1,7 @@
 # Notes
 
 ## Open questions
-- May a dropped message ever be forgotten? Rule 7 says that it can't be, since a site that missed its
-  `COMPLETE` may offer it again at any time. So `DROP` frees its bytes, but its site, id, size and CRC
-  are kept for good. Dropping very small messages therefore frees little, and enough of them still fill
-  the memory. Forgetting would need a limit on how late a site may offer a message again.
+None.
 
 ## Rules that must always hold
 1. Nothing overruns a window: its fragments, with their headers, fit within its budget.
@@ -32,6 +29,7 @@
 17. A start that's refused leaves what's saved as it was.
 18. `DROP` removes the message that it names, and no other.
 19. After `DROP` gets `OK`, no restart, crash or power cut lets the message be read again.
+20. A master starts again under the limit that it ran with, with every message that it kept.
 
 ## Other rules
 - A site's messages go in the order that it offered them. One that would fit a whole window is still
@@ -59,15 +57,14 @@
   still list, read and drop messages.
 - Memory is short when the messages, 2 MB for operators and 256 KB for each connected site come to
   70% of the limit. Fragments are allowed a 64th of the limit more, for the buffers that save them.
-- A start is refused if the messages and 3 MB come to 82% of the memory limit, so a master that stopped
-  while memory was short starts again under the same limit. A dropped message's bytes count while it
-  loads, until the log has been rewritten.
+- A start is refused if the messages and 3 MB come to 82% of the memory limit. The bytes of dropped and
+  discarded messages don't count.
 - A master doesn't start on a full disk, even just so that operators can read.
 - Operators see the messages as they're saved, so only `DROP` waits for the disk or gets `ERR disk`. A
   fragment that's still being saved shows only in its window's `used`, so a `DROP` of its message gets
   `ERR missing` at once.
-- A site can't tell that its message was dropped. An offer of it gets `HAVE`, and another message with
-  its id gets `ERR conflict`.
+- A dropped message is never forgotten, and its site can't tell that it was dropped. An offer of it gets
+  `HAVE`, and another message with its id gets `ERR conflict`.
 - A `DROP` may wait for 8 s, counted from its turn on its connection. One that finds the message already
   being dropped waits for that too, and then gets `ERR missing`.
 - A removal is saved as soon as the disk allows, even if its operator has since got `ERR disk` or hung up.

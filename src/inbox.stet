@@ -141,6 +141,25 @@ pub fn Inbox.make_room(edit self, key: MessageKey, length: Size) {
   if edit @partial.get(key) is some(message) { message.bytes.reserve(length) }
 }
 
+// Gives a partial message room for just `size` bytes in all, where `make_room` may leave it more.
+pub fn Inbox.set_room(edit self, key: MessageKey, size: Size) {
+  claim identical(self, old self)
+
+  edit message = @partial.get(key) else return
+  var bytes = List<u8>()
+  bytes.reserve(size)
+  bytes.extend(message.bytes)
+  message.bytes = bytes
+}
+
+// Makes the tables large enough for that many more messages.
+pub fn Inbox.reserve(edit self, complete_count: Size, partial_count: Size) {
+  claim identical(self, old self)
+
+  @complete.reserve(complete_count)
+  @partial.reserve(partial_count)
+}
+
 // What became of a message's latest fragment.
 pub fn Inbox.outcome(self, key: MessageKey) -> Arrival {
   claim (result is :completed) == @complete.has(key)

@@ -10,6 +10,7 @@ import tasks
 import server/config
 import server/wal
 import ./inbox { MessageKey, Record }
+import ./loading
 import ./station { Station }
 
 // How long a reply waits for the disk. ERR disk has to come within ten seconds.
@@ -76,11 +77,24 @@ fn take_folder(folder: Path) -> io.Lock {
 
 fn load(folder: Path) -> wal.Writer {
   var is_too_large = false
-  wal.open(folder, "messages", record => {
-    is_restored = bytes.try_decode<Record>(record) is some(decoded) and Station.restore(decoded)
-    is_too_large = serving.lasts_past(max_loaded_percent, spare_pages)
-    is_restored and not is_too_large
-  }) catch e {
+  {
+    var survey = loading.new_survey()
+    wal.read(folder, "messages", record => {
+      is_valid = bytes.try_decode<Record>(record) is some(decoded) and survey.add(decoded)
+      is_too_large = serving.lasts_past(max_loaded_percent, spare_pages)
+      is_valid and not is_too_large
+    }) catch e {
+      // Opening the log creates one that's missing, and says more about one that's damaged.
+      if is_too_large or e.cause is not :missing | :damaged { fail e }
+    }
+
+    var plan = survey.finish()
+    wal.open(folder, "messages", record => {
+      is_restored = bytes.try_decode<Record>(record) is some(decoded) and plan.load(decoded)
+      is_too_large = serving.lasts_past(max_loaded_percent, spare_pages)
+      is_restored and not is_too_large
+    })
+  } catch e {
     if is_too_large {
       fail refusal(folder, "what's saved doesn't fit the memory limit")
     }

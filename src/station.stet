@@ -26,6 +26,9 @@ pub locked port Station = State {
   unsaved,
   confirm_next,
   restore,
+  reserve,
+  set_room,
+  is_partial,
   counts,
   kept_bytes,
   complete_record,
@@ -498,6 +501,14 @@ pub fn State.restore(edit self, take record: Record) -> Bool {
     :tombstone(key, label) => @inbox.restore_dropped(key, label)
   }
 }
+
+pub fn State.reserve(edit self, complete_count: Size, partial_count: Size) {
+  @inbox.reserve(complete_count, partial_count)
+}
+
+pub fn State.set_room(edit self, key: MessageKey, size: Size) { @inbox.set_room(key, size) }
+
+pub fn State.is_partial(self, key: MessageKey) -> Bool { @inbox.partial.has(key) }
 
 pub data Counts { complete: Size, partial: Size, unsaved: Size, saved_records: Size }
 
