@@ -106,12 +106,10 @@ fn list_queue(edit connection: Connection) {
 
 fn list_windows(edit connection: Connection) {
   usage = Station.usage()
-  lines = usage.windows.filter_map((number, window) => {
-    window.holder.map(holder => "{number} {holder.site} budget={window.budget} used={window.used}")
-  })
-
   totals = " announced={usage.announced_count} taken={usage.taken_count}"
-  send_listing(edit connection, lines, totals, line => line)
+  send_listing(edit connection, usage.windows, totals, window => {
+    "{window.number} {window.site} budget={window.budget} used={window.used}"
+  })
 }
 
 fn list_partial(edit connection: Connection, after: MessageKey?) {

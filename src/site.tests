@@ -19,8 +19,9 @@ with fake_net, Station = station.new(), Heard = Transcript {}
 fn no_window_serves_two_sites() -> Bool {
   heard = Heard.windows()
   recorded = Station.usage().windows
-  Set.of(heard.map(((number, _)) => number)).size == heard.size
-    and heard.all(((number, site)) => recorded.get(number)?.holder?.site == site)
+  Set.of(heard.map(((number, _)) => number)).size == heard.size and heard.all(((number, site)) => {
+    recorded.first_where(window => window.number == number)?.site == site
+  })
 }
 
 // Serves the sites, and announces a window with each budget in turn, one every 100 ms.

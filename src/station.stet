@@ -554,11 +554,14 @@ pub fn State.partial_record(self, position: Size) -> Record {
 
 pub fn State.queue(self) -> List<Place> { @schedule.queue }
 
-pub data Usage { windows: Map<Int, Window>, announced_count: Int, taken_count: Int }
+pub data Taken { number: Int, site: Text, budget: Budget, used: Size }
+pub data Usage { windows: List<Taken>, announced_count: Int, taken_count: Int }
 
 pub fn State.usage(self) -> Usage {
   Usage {
-    windows: @schedule.windows,
+    windows: @schedule.windows.filter_map((number, window) => {
+      Taken { number, site: (try window.holder).site, budget: window.budget, used: window.used }
+    }),
     announced_count: @schedule.announced_count,
     taken_count: @schedule.taken_count,
   }
