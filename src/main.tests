@@ -663,6 +663,38 @@ test "a trail gets ERR busy while 1,000 windows are open, and uses no number" wi
   })
 }
 
+// Ridge sends `depth=142` as each id up to `count`, through a window of its own that then fades.
+fn take_windows(count: Int) {
+  expect send("ridge", "SITE ridge\n") == "OK\n"
+  for id in 1..=count {
+    expect send("ridge", "{offer(id, "depth=142")}QUEUE\n") == "OK 0\nQUEUED 1\n"
+    expect operate("TRAIL 64 500") == "OK {id}\n"
+    expect send("ridge", fragment(u32(id), 1, "depth=142")).ends_with("COMPLETE {id}\n")
+  }
+
+  wait(1s)
+}
+
+fn used_windows(first: Int, last: Int) -> Text {
+  List.filled_by(last - first + 1, i => "{first + i} ridge budget=64 used=17\n").join("")
+}
+
+test "windows that nobody takes don't push the used ones out of WINDOWS" with scenarios {
+  with_server(() => {
+    take_windows(3)
+    expect send("operator", "TRAIL 64 60000\n".repeat(1001)).ends_with("\nOK 1003\nERR busy\n")
+    expect operate("WINDOWS") == "OK 3 announced=1003 taken=3\n{used_windows(1, 3)}"
+  })
+}
+
+test "WINDOWS lists the latest 1,000 that were taken" with scenarios {
+  with_server(() => {
+    take_windows(1100)
+    expect send("operator", "TRAIL 64 60000\n".repeat(10)).ends_with("\nOK 1110\n")
+    expect operate("WINDOWS") == "OK 1000 announced=1110 taken=1100\n{used_windows(101, 1100)}"
+  })
+}
+
 // ## Silence
 
 // Expects the master to close a connection with no reply, 60 s after it last heard from it. Up to
