@@ -13,8 +13,13 @@ pub data Session { site: Text, number: Int }
 // A site's place in the queue, and how much it has left to send.
 pub data Place { session: Session, message_count: Size, byte_count: Size }
 
-// `used` counts the bytes of the fragments that it has carried, with their headers.
-pub data Window { budget: Budget, fades_at: MonotonicTime, holder: Session? = none, used: Size = 0 }
+pub data Window {
+  budget: Budget,
+  fades_at: MonotonicTime,
+  holder: Session? = none,
+  turn: Int = 0,   // n if it was the nth to be taken
+  used: Size = 0,  // the bytes of the fragments that it has carried, with their headers
+}
 
 pub fn Window.is_open(self, now: MonotonicTime) -> Bool { now < @fades_at }
 
@@ -55,6 +60,16 @@ pub type Schedule {
     number <= @announced_count
       and window.used <= window.budget
       and (window.holder is not none or window.used == 0)
+  }
+
+  claim every _, window in @windows {
+    if window.holder is none { window.turn == 0 } else { 1 <= window.turn <= @taken_count }
+  }
+
+  // Whatever else happens, each of the latest windows to be taken is remembered.
+  claim @taken_count >= 0
+  claim every turn in max(1, @taken_count - max_windows + 1)..=@taken_count {
+    any _, window in @windows { window.turn == turn }
   }
 
   // Windows are kept in the order that they were announced.
@@ -224,7 +239,8 @@ pub fn Schedule.take_window(edit self, session: Session, now: MonotonicTime) -> 
   claim if result is some(number) {
     @is_connected(session)
       and (old self).is_oldest_free(number, now)
-      and @windows[number] == Window { ..(old @windows)[number], holder: session, used: 0 }
+      and @windows[number]
+        == Window { ..(old @windows)[number], holder: session, turn: @taken_count, used: 0 }
       and @queue == (old @queue)[1..]
       and @taken_count == old @taken_count + 1
   }
@@ -235,8 +251,9 @@ pub fn Schedule.take_window(edit self, session: Session, now: MonotonicTime) -> 
   }
 
   number = try @window_for(session, now)
-  @windows[number].holder = session
   @taken_count += 1
+  @windows[number].holder = session
+  @windows[number].turn = @taken_count
   _ = @queue.remove(0)
   number
 }
