@@ -4,7 +4,7 @@ must only panic explicitly
 
 import ./fragments { Budget }
 
-// How many windows are remembered, whether they're still open or were used.
+// How many windows may be live at once, and how many of those that were taken are listed.
 pub const max_windows = 1000
 
 // One connection of a site's. No two have the same number.
@@ -28,13 +28,18 @@ fn Window.is_live(self, now: MonotonicTime) -> Bool {
   @is_open(now) and @budget - @used > fragments.header_size
 }
 
+// Whether it's among the latest `max_windows` of the `taken_count` that have been taken.
+pub fn Window.is_recent(self, taken_count: Size) -> Bool {
+  @turn > max(taken_count - max_windows, 0)
+}
+
 pub type Schedule {
   pub readonly connected: Map<Text, Int> = Map(),  // the number of each site's session
   pub readonly queue: List<Place> = [],            // earliest first
   pub readonly windows: Map<Int, Window> = Map(),  // by number, oldest first
   pub readonly session_count: Int = 0,
   pub readonly announced_count: Int = 0,
-  pub readonly taken_count: Int = 0,
+  pub readonly taken_count: Size = 0,
 }
   claim every place in @queue { @is_connected(place.session) }
 
@@ -67,7 +72,6 @@ pub type Schedule {
   }
 
   // Whatever else happens, each of the latest windows to be taken is remembered.
-  claim @taken_count >= 0
   claim every turn in max(1, @taken_count - max_windows + 1)..=@taken_count {
     any _, window in @windows { window.turn == turn }
   }
@@ -163,12 +167,14 @@ pub fn Schedule.join(edit self, take place: Place) -> Bool {
 
 // ## Windows
 
+spec fn is_usable(window: Window, now: MonotonicTime) -> Bool {
+  now < window.fades_at and window.used + fragments.header_size < window.budget
+}
+
 // No window has been changed or forgotten while a site could still use it.
 pub spec fn Schedule.keeps_usable_windows_of(self, earlier: Schedule, now: MonotonicTime) -> Bool {
   every number, window in earlier.windows {
-    if now < window.fades_at and window.used + fragments.header_size < window.budget {
-      @windows.get(number) == window
-    }
+    if is_usable(window, now) { @windows.get(number) == window }
   }
 }
 
@@ -180,22 +186,16 @@ pub fn Schedule.announce(edit self, budget: Budget, lasts: Duration, now: Monoto
       and @windows[number] == Window { budget, fades_at: now + lasts }
   }
 
-  // A trail is turned away only if the limit is reached, and every window could still be used.
-  claim if result is none {
-    @windows.size >= max_windows and every _, window in @windows {
-      now < window.fades_at and window.used + fragments.header_size < window.budget
-    }
-  }
+  // A trail is turned away just when the limit is reached by windows that could still be used.
+  claim (result is none)
+    == ((old @windows).values().count(window => is_usable(window, now)) >= max_windows)
 
   claim @keeps_usable_windows_of(old self, now)
   claim @announced_count == (result else old @announced_count)
 
-  @windows.retain((_, window) => window.is_open(now) or window.holder is not none)
-  if @windows.size >= max_windows {
-    oldest = try @windows.keys().first_where(number => not @windows[number].is_live(now))
-    @windows.retain((number, _) => number != oldest)
-  }
-
+  if @windows.count((_, window) => window.is_live(now)) >= max_windows { return none }
+  taken_count = @taken_count
+  @windows.retain((_, window) => window.is_live(now) or window.is_recent(taken_count))
   @announced_count += 1
   @windows[@announced_count] = Window { budget, fades_at: now + lasts }
   @announced_count

@@ -127,15 +127,15 @@ test "a window carries only its own site's fragments, in time and within the bud
 test "the oldest used window is forgotten first, but never one that's open" {
   var schedule = new()
   start = Clock.monotonic()
-  for i in 0..=max_windows {
+  for i in 0..max_windows + 3 {
     now = start + 1ms * i
     schedule.arrive("site-{i}")
     _ = schedule.announce(64, if i == 0 { 60s } else { 1ms }, now)
     expect schedule.take_window(schedule.session("site-{i}"), now) == i + 1
   }
 
-  expect schedule.windows.size == max_windows
-  expect schedule.windows.keys()[..2] == [1, 3]
+  _ = schedule.announce(64, 1ms, start + 2s)
+  expect schedule.windows.keys() == [1] + List.filled_by(max_windows + 1, i => i + 4)
 }
 
 test "a window whose budget is spent makes way for a new one, though it hasn't faded" {

@@ -557,9 +557,11 @@ pub fn State.queue(self) -> List<Place> { @schedule.queue }
 pub data Taken { number: Int, site: Text, budget: Budget, used: Size }
 pub data Usage { windows: List<Taken>, announced_count: Int, taken_count: Int }
 
+// A window that was taken long ago may still be open, but it isn't listed.
 pub fn State.usage(self) -> Usage {
   Usage {
     windows: @schedule.windows.filter_map((number, window) => {
+      if not window.is_recent(@schedule.taken_count) { return none }
       Taken { number, site: (try window.holder).site, budget: window.budget, used: window.used }
     }),
     announced_count: @schedule.announced_count,

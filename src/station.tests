@@ -69,3 +69,18 @@ test "a site that redials counts once toward the memory" {
   for site in ["a", "b", "a"] { _ = state.connect(site) }
   expect state.connected_count_with("a") == 2 and state.connected_count_with("c") == 3
 }
+
+test "the latest windows to be taken are listed, even while older ones are open" {
+  var state = new()
+  for i in 0..1003 {
+    session = state.connect("ridge").session
+    _ = state.join(Place { session, message_count: 1, byte_count: 1 })
+    window = state.announce(9, 60s) else panic("the trail was turned away")
+    expect state.take_window(session)?.window == window
+    if i >= 5 {
+      _ = state.receive(window, session, u32(i), Label { size: 1, checksum: 0 }, 1, "x")
+    }
+  }
+
+  expect state.usage().windows.map(window => window.number) == List.filled_by(1000, i => i + 4)
+}
