@@ -86,6 +86,10 @@ pub spec fn Inbox.keeps_complete_of(self, earlier: Inbox) -> Bool {
     and every key, message in earlier.complete { @complete.get(key) == message }
 }
 
+pub spec fn Inbox.has_same_messages_as(self, earlier: Inbox) -> Bool {
+  @partial == earlier.partial and @complete.entry_list() == earlier.complete.entry_list()
+}
+
 pub fn new() -> Inbox { Inbox {} }
 
 // `conflict` means that the site has used this id for another message.
@@ -154,7 +158,7 @@ pub fn Inbox.set_room(edit self, key: MessageKey, size: Size) {
 
 // Makes the tables large enough for that many more messages.
 pub fn Inbox.reserve(edit self, complete_count: Size, partial_count: Size) {
-  claim identical(self, old self)
+  claim @has_same_messages_as(old self)
 
   @complete.reserve(complete_count)
   @partial.reserve(partial_count)

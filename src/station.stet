@@ -72,7 +72,7 @@ pub type State {
 
   // So do the inbox's, and only a record that's been saved changes it.
   claim every method { @inbox.remembers_complete_of(old @inbox) }
-  claim every method except [confirm_next, restore] { identical(@inbox, old @inbox) }
+  claim every method except [confirm_next, restore, reserve] { identical(@inbox, old @inbox) }
 
   // Each fragment in the backlog is the next of its message, each removal is of a message that's
   // kept, and no message has two records there. So whatever is written to the log can be replayed.
@@ -503,6 +503,8 @@ pub fn State.restore(edit self, take record: Record) -> Bool {
 }
 
 pub fn State.reserve(edit self, complete_count: Size, partial_count: Size) {
+  claim @inbox.has_same_messages_as(old @inbox)
+
   @inbox.reserve(complete_count, partial_count)
 }
 
