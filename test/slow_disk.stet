@@ -1,20 +1,16 @@
 // Runs the built server under strace, which delays its calls on the disk. A scene can't show this,
 // since there a call that blocks one core blocks them all.
 import crc
-import exec
 import io
 import net
-import settings
 import tasks
 import ./support/harness {
-  Client, arguments, dial, ensure, fragment_for, free_port, noise, numbers_in, program, sign_on,
-  start_server, start_until_ready, stop_server, with_memory,
+  Client, can_trace, dial, ensure, fragment_for, free_port, noise, numbers_in, sign_on,
+  start_server, start_until_ready, stop_server, traced, with_memory,
 }
 
 fn main() {
-  if not can_trace() {
-    return io.save(settings.path("SKIP_FILE") else panic("SKIP_FILE isn't set"), "strace can't run")
-  }
+  if not can_trace() { return }
 
   port = free_port()
   with_delays(port, "1G", "fsync,fdatasync", "delay_enter=200ms", (edit operator) => {
@@ -35,11 +31,6 @@ fn main() {
   }
 }
 
-fn can_trace() -> Bool {
-  outcome = exec.run("strace -o /dev/null true", timeout: 10s) catch _ { return false }
-  outcome.status is :exited(0)
-}
-
 fn with_delays<E>(
   port: net.Port,
   memory_limit: Setting,
@@ -47,10 +38,8 @@ fn with_delays<E>(
   delay: Str,
   work: fn(edit Client) fails E,
 ) {
-  // With -D, the child is the server itself, and so it gets the signal to stop.
-  tracing: List<Text> = ["-D", "-f", "--seccomp-bpf", "-o", "/dev/null", "-e", "trace={calls}"]
-  words = tracing + ["-e", "inject={calls}:{delay}", "{program()}"] + arguments(port)
-  server = start_until_ready(exec.any_program("strace", words), with_memory(memory_limit))
+  command = traced(port, ["-o", "/dev/null", "-e", "trace={calls}", "-e", "inject={calls}:{delay}"])
+  server = start_until_ready(command, with_memory(memory_limit))
   var operator = dial(port + 1)
   work(edit operator)
   stop_server(server)

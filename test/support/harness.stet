@@ -39,6 +39,21 @@ pub fn start_until_ready(command: Command, options: exec.Start) -> exec.Child {
   server
 }
 
+// If it returns false, it has marked the script as skipped.
+pub fn can_trace() -> Bool {
+  status = exec.run("strace -o /dev/null true", timeout: 10s).status catch _ { :exited(1) }
+  if status is :exited(0) { return true }
+  io.save(settings.path("SKIP_FILE") else panic("SKIP_FILE isn't set"), "strace can't run")
+  false
+}
+
+// The command that runs the server under strace with these options.
+pub fn traced(port: net.Port, options: List<Text>) -> Command {
+  // With -D, the child is the server itself, and so it gets the signal to stop.
+  common: List<Text> = ["-D", "-f", "--seccomp-bpf"]
+  exec.any_program("strace", common + options + ["{program()}"] + arguments(port))
+}
+
 pub fn stop_server(server: exec.Child) {
   if exec.stop(server, :term, 10s) is not :exited(0) { panic("the server didn't stop cleanly") }
 }
