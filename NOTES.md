@@ -30,6 +30,7 @@ None.
 18. `DROP` removes the message that it names, and no other.
 19. After `DROP` gets `OK`, no restart, crash or power cut lets the message be read again.
 20. A master starts again under the limit that it ran with, with every message that it kept.
+21. The master never changes a file that isn't its own.
 
 ## Other rules
 - A site's messages go in the order that it offered them. One that would fit a whole window is still

@@ -64,15 +64,25 @@ fn take_folder(folder: Path) -> io.Lock {
     fail refusal(folder, if e.reason is :busy { "another master is using it" } else { "{e}" })
   }
 
-  probe: Path = "{folder}/probe"
+  with_probe(folder, "x", probe => io.remove(probe))
+  lock
+}
+
+// Writes a new file, which `finish` then moves or removes. Only names that begin with `messages.`
+// are the master's, and `io.save` would make one that doesn't.
+fn with_probe(folder: Path, text: Str, finish: fn(Path) fails io.Error) {
+  probe: Path = "{folder}/messages.probe"
   {
-    io.save(probe, "x")
-    io.remove(probe)
+    io.remove(probe, durable: false)  // A crash may have left one.
+    file = io.create_new(probe, none)
+    file.add(text)
+    file.sync()
+    file.close()
+    finish(probe)
   } catch e {
+    io.remove(probe, durable: false) catch _ {}
     fail refusal(folder, "it can't be written: {e}")
   }
-
-  lock
 }
 
 fn load(folder: Path) -> wal.Writer {

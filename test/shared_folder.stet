@@ -94,13 +94,14 @@ fn change_only_its_own_names(port: net.Port) {
     }
   }
 
-  for _ in 0..2 { stop_server(start_watched(port)) }
+  second = start_watched(port)
+  complete_a_message(port)
+  stop_server(second)
+  stop_server(start_watched(port))
   _ = tasks.sleep(200ms)  // strace outlives the server by a moment.
   names = Set.of(io.read_text("calls").lines().flat_map(call => changed_names(call)))
   ensure(names.keys().filter(name => not name.starts_with("messages.")).join(" "), "")
-  if not ["0", "1", "end", "torn"].all(ending => names.has("messages.{ending}")) {
-    panic("some of the master's own changes weren't seen")
-  }
-
+  unseen = ["0", "1", "end", "torn"].filter(ending => not names.has("messages.{ending}"))
+  ensure("{unseen.join(" ")} unseen", " unseen")
   io.remove_tree("data")
 }
