@@ -5,9 +5,10 @@ import exec
 import io
 import net
 import random
+import system
 import ./support/harness {
   Client, arguments, dial, ensure, ensure_read, free_port, kill_server, largest_budget,
-  largest_message, numbers_in, program, start_server, stop_server, with_memory,
+  largest_message, numbers_in, program, start_server, stop_server, try_to_start, with_memory,
 }
 
 fn main() {
@@ -16,6 +17,7 @@ fn main() {
   finish_messages_after_a_rewrite(port)
   for _ in 0..10 { drop_large_messages_and_refill(port) }
   hold_enough_and_refuse_a_lower_limit(port)
+  keep_starting_under_the_lowest_limit(port)
   for seed in 0..10 { come_back_from_a_drawn_history(port, seed) }
 }
 
@@ -227,6 +229,30 @@ fn hold_enough_and_refuse_a_lower_limit(port: net.Port) {
   if saved_files() != before { panic("a refused start changed the folder") }
   master = start(port, "256M")
   master.ensure_serves(edit listing)
+  master.finish()
+}
+
+fn kilobytes(count: Int) -> Setting { system.any_setting("{count}K") }
+
+// Looks for the lowest limit that a full master's folder starts under. What the master measures
+// there differs a little from one start to the next, and that mustn't get a later one refused.
+fn keep_starting_under_the_lowest_limit(port: net.Port) {
+  var master = start(port, "32M"), too_low = 16 << 10, enough = 32 << 10
+  master.fill("ridge", 9)
+  stop_server(master.server)
+  while enough - too_low > 1 {
+    limit = (too_low + enough) / 2
+    command = exec.any_program(program(), arguments(port))
+    if try_to_start(command, with_memory(kilobytes(limit))) is some(server) {
+      stop_server(server)
+      enough = limit
+    } else {
+      too_low = limit
+    }
+  }
+
+  master = start(port, kilobytes(enough))
+  for _ in 0..3 { master.ensure_comes_back() }
   master.finish()
 }
 

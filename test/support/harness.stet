@@ -30,10 +30,15 @@ pub fn start_server(port: net.Port, memory_limit: Setting) -> exec.Child {
 }
 
 pub fn start_until_ready(command: Command, options: exec.Start) -> exec.Child {
+  try_to_start(command, options) else panic("the server didn't start")
+}
+
+// Returns none if the server exits without listening.
+pub fn try_to_start(command: Command, options: exec.Start) -> exec.Child? {
   :started(server) = exec.start(command, options) else panic("the server didn't start")
   var ready = List<u8>()
   while not (ready.contains("for operators") and ready.contains("for sites")) {
-    ready.extend(Exec.stream(server, :output)?.next() else panic("the server didn't start"))
+    ready.extend(try Exec.stream(server, :output)?.next())
   }
 
   server
