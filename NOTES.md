@@ -58,8 +58,8 @@ None.
   still list, read and drop messages.
 - Memory is short when the messages, 2 MB for operators and 256 KB for each connected site come to
   70% of the limit. Fragments are allowed a 64th of the limit more, for the buffers that save them.
-- A start is refused if the messages and 3 MB come to 82% of the memory limit. The bytes of dropped and
-  discarded messages don't count.
+- A start under a lower limit than the last, or on a folder with no `messages.limit`, is refused if the
+  messages and 3 MB come to 82% of the limit. The bytes of dropped and discarded messages don't count.
 - A master doesn't start on a full disk, even just so that operators can read.
 - Operators see the messages as they're saved, so only `DROP` waits for the disk or gets `ERR disk`. A
   fragment that's still being saved shows only in its window's `used`, so a `DROP` of its message gets

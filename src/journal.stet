@@ -23,21 +23,25 @@ const min_waste = 1 << 20
 const record_overhead = 160  // with the longest name
 const max_startup_checkpoint_wait = 10s
 
-// Fragments are refused at 70% of the memory limit, but the last may grow the inbox's tables by an
-// eighth. So loading allows more, and a master that stopped then can start again. What's left is
-// enough for operators' longest replies.
+// Under a lower limit than it last ran with, a master may load this much. What's left is enough for
+// operators' longest replies.
 const max_loaded_percent = 82
 const spare_pages = (3 << 20) / 4096
 
 // Loads what's in `folder`, and only then starts the listeners. Returns once they have stopped.
 pub fn run(folder: Path) {
   _lock = take_folder(folder)
-  var log = load(folder)
+
+  // What's saved has fit that limit already. Measuring it again could give a little more.
+  limit_before = last_limit(folder)
+  is_known_to_fit = limit_before is some(limit) and limit <= memory_limit()
+  var log = load(folder, if is_known_to_fit { 100 } else { max_loaded_percent })
   log.set_checkpoint_size(1 << 50)  // That's left to `keep_compact`.
   with wal.Wal = edit log {
     tasks.cancel_when(
       () => {
         check_recovered(folder)
+        if limit_before != memory_limit() { save_limit(folder) }
 
         // A crash may have cut a checkpoint short, and might do so in every run.
         if log_size(folder) > allowed_size() {
@@ -85,13 +89,24 @@ fn with_probe(folder: Path, text: Str, finish: fn(Path) fails io.Error) {
   }
 }
 
-fn load(folder: Path) -> wal.Writer {
+fn memory_limit() -> Int { runtime.read(:memory_limit) else (1 << 30) }
+
+// If this can't be read, the start is only checked more strictly.
+fn last_limit(folder: Path) -> Int? {
+  (io.read_text("{folder}/messages.limit", 32) catch _ { return none }).trim().to_int()
+}
+
+fn save_limit(folder: Path) {
+  with_probe(folder, "{memory_limit()}\n", probe => io.rename(probe, "{folder}/messages.limit"))
+}
+
+fn load(folder: Path, max_percent: Int) -> wal.Writer {
   var is_too_large = false
   {
     var survey = loading.new_survey()
     wal.read(folder, "messages", record => {
       is_valid = bytes.try_decode<Record>(record) is some(decoded) and survey.add(decoded)
-      is_too_large = serving.lasts_past(max_loaded_percent, spare_pages)
+      is_too_large = serving.lasts_past(max_percent, spare_pages)
       is_valid and not is_too_large
     }) catch e {
       // Opening the log creates one that's missing, and says more about one that's damaged.
@@ -101,7 +116,7 @@ fn load(folder: Path) -> wal.Writer {
     var plan = survey.finish()
     wal.open(folder, "messages", record => {
       is_restored = bytes.try_decode<Record>(record) is some(decoded) and plan.load(decoded)
-      is_too_large = serving.lasts_past(max_loaded_percent, spare_pages)
+      is_too_large = serving.lasts_past(max_percent, spare_pages)
       is_restored and not is_too_large
     })
   } catch e {
@@ -123,7 +138,7 @@ fn check_recovered(folder: Path) {
 // ## Saving
 
 // About how much memory saving borrows for its buffers.
-pub fn working_memory() -> Int { (runtime.read(:memory_limit) else (1 << 30)) / 64 }
+pub fn working_memory() -> Int { memory_limit() / 64 }
 
 // Nothing is given up on: whatever the disk refuses is tried again until it's saved.
 fn keep_saving() {

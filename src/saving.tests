@@ -565,7 +565,9 @@ test "whatever fails, a message that was seen to go stays gone, and no other goe
 // ## The folder's size
 
 fn saved_files() -> List<List<u8>?> {
-  ["0", "1", "end", "torn", "probe"].map(ending => read_file_bytes("data/messages.{ending}"))
+  ["0", "1", "end", "torn", "probe", "limit"].map(
+    ending => read_file_bytes("data/messages.{ending}")
+  )
 }
 
 fn folder_size() -> Int { saved_files().sum(file => file?.size else 0) }

@@ -19,13 +19,13 @@ fn main() {
     keep_time_through_a_rewrite(port, edit operator)
   })
 
-  // strace counts each thread's calls, and the journal's core makes five of these as it starts.
-  with_delays(port, "32M", "pwrite64", "delay_enter=11s:when=6", (edit operator) => {
+  // strace counts each thread's calls, and the journal's core makes six of these as it starts.
+  with_delays(port, "32M", "pwrite64", "delay_enter=11s:when=7", (edit operator) => {
     outlast_a_hung_write(port, edit operator)
   })
 
   for (count, size) in [(1000, 1), (15, 65_535)] {
-    with_delays(port, "32M", "pwrite64", "delay_enter=4s:when=6", (edit operator) => {
+    with_delays(port, "32M", "pwrite64", "delay_enter=4s:when=7", (edit operator) => {
       save_a_backlog_that_fills_the_memory(port, edit operator, count, size)
     })
   }
