@@ -522,19 +522,25 @@ test "DROP works while memory is short" {
   })
 }
 
+// After `complete_three`, the log's file grows in steps to 1.35 MB. That's due a rewrite once col's
+// message 0 is dropped, and it has two left.
+fn bring_rewrite_near() {
+  send_large_messages("col", 0)
+  send_large_messages("garbler", 0, is_garbled: true, count: 8)
+  wait(1s)
+  drop_messages("col", 3, 7)
+  expect is_past_allowed_size()
+}
+
+// README.md allows twice the total plus 1 MB. This is for when col has two messages left.
+fn is_past_allowed_size() -> Bool { folder_size() > 2 * (120_024 + 13 * 160) + (1 << 20) }
+
 test "whatever fails, a message that was seen to go stays gone, and no other goes" {
   set_time_limit(120s)
   is_rewrite_due = each(false, true)
   with_server(() => {
     lines = complete_three()
-    if is_rewrite_due {
-      // The log's file grows in steps, to 1.35 MB. That's due a rewrite once col has two messages.
-      send_large_messages("col", 0)
-      send_large_messages("garbler", 0, is_garbled: true, count: 8)
-      wait(1s)
-      drop_messages("col", 3, 7)
-    }
-
+    if is_rewrite_due { bring_rewrite_near() }
     expect (folder_size() > 1 << 20) == is_rewrite_due
     for name in ["first", "second"] { connect_to(name, 9000) }
     commands: List<(Text, Text)> = [
@@ -707,6 +713,70 @@ test "messages that are dropped as the log is rewritten stay dropped, and the re
     set_disk_fault(:ok)
     restart(:power_cut, [])
     expect operate("MESSAGES") == listing
+  })
+}
+
+test "whatever fails, a rewrite that's due is done within 30 s, with nothing more sent" {
+  set_time_limit(120s)
+  with_server(() => {
+    _ = complete_three()
+    bring_rewrite_near()
+    _ = simulate(() => operate("DROP col 0"))
+    wait(30s)
+    is_small = not is_past_allowed_size()
+    close("operator")
+    connect_to("operator", 9000)
+    expect is_small or operate("READ col 0").starts_with("OK ")
+  })
+}
+
+fn failed_rewrite_count(since: scenarios.Checkpoint) -> Int {
+  since.log_lines().count(line => line.contains("compaction failed"))
+}
+
+// Lets the time pass, and expects no ten seconds of it to have two failed rewrites in the log.
+fn watch_failed_rewrites(since: scenarios.Checkpoint, seconds: Int) {
+  var counts = List.filled(9, 0)
+  for second in 0..seconds {
+    counts.push(failed_rewrite_count(since))
+    expect counts[second + 9] - counts[second] <= 1
+    wait(1s)
+  }
+}
+
+test "wherever a rewrite's syncs begin to fail, and for however long, it's done once they work" {
+  set_time_limit(120s)
+  (good_syncs, seconds) = (each(1..=8), each(1, 70))
+  with_server(() => {
+    _ = complete_three()
+    bring_rewrite_near()
+    since = checkpoint()
+    set_disk_fault(:error_after(good_syncs), optional: true)
+    drop_messages("col", 0, 1)
+    watch_failed_rewrites(since, seconds)
+
+    set_disk_fault(:ok)
+    wait(30s)
+    expect not is_past_allowed_size()
+    restart(:power_cut, [])
+    expect untimed(operate("MESSAGES 3")) == "OK 2\n5 col 1 size=60000\n6 col 2 size=60000\n"
+  })
+}
+
+test "a failed rewrite isn't logged again at once if the log's own hourly one has just failed" {
+  set_time_limit(120s)
+  with_server(() => {
+    _ = complete_three()
+    bring_rewrite_near()
+    wait(59m, jumps: 10)
+    since = checkpoint()
+    set_disk_fault(:full)
+    expect scenarios.becomes_true(2m, () => failed_rewrite_count(since) == 1)
+
+    set_disk_fault(:error_after(1))
+    drop_messages("col", 0, 1)
+    watch_failed_rewrites(since, 30)
+    expect is_past_allowed_size()  // So rewrites were due, and kept failing.
   })
 }
 

@@ -44,11 +44,9 @@ fn shrink_despite(port: net.Port, folder: Path, call: Str, fault: Str, failure_c
   send_messages(port, 300)
   stop_server(first)
 
-  only_the_copy: List<Text> = ["-o", "/dev/null", "-P", "data/messages.1", "-e", "trace={call}"]
-  second = start_until_ready(
-    traced(port, only_the_copy + ["-e", "inject={call}:{fault}"]),
-    exec.Start { ..with_memory("256M"), folder, error: :file("{folder}/log", :append) },
-  )
+  half = if io.read("{folder}/data/messages.0").size > 18_000_000 { 1 } else { 0 }
+  only_the_copy: List<Text> = ["-o", "calls", "-P", "data/messages.{half}", "-e", "trace={call}"]
+  second = start_until_ready(traced(port, only_the_copy + ["-e", "inject={call}:{fault}"]), options)
 
   var operator = dial(port + 1)
   for id in 0..299 {
@@ -56,9 +54,10 @@ fn shrink_despite(port: net.Port, folder: Path, call: Str, fault: Str, failure_c
     _ = tasks.sleep(20ms)
   }
 
+  // The disk works again once the last of those has failed.
   var failures = 0, last_failed_at = Clock.monotonic()
   while io.list("{folder}/data").sum(entry => entry.stat.size) >= 1_300_000 {
-    count = io.read_text("{folder}/log").count("compaction failed")
+    count = io.read_text("{folder}/calls").count("(INJECTED)")
     if count > failures { (failures, last_failed_at) = (count, Clock.monotonic()) }
     if Clock.monotonic() - last_failed_at > 30s { panic("the folder didn't shrink") }
     if tasks.sleep(100ms) is not :woke { panic("the test was canceled") }
