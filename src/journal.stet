@@ -23,6 +23,9 @@ const min_waste = 1 << 20
 const record_overhead = 160  // with the longest name
 const max_startup_checkpoint_wait = 10s
 
+// A failure may be logged once in ten seconds, and a rewrite has to be done within 30.
+const rewrite_retry_delay = 11s
+
 // Under a lower limit than it last ran with, a master may load this much. What's left is enough for
 // operators' longest replies.
 const max_loaded_percent = 82
@@ -214,9 +217,10 @@ pub fn log_fields(key: MessageKey) -> List<(LogLine, LogLine)> {
 // dropped. Left to itself it would be rewritten whenever it doubled, which delays replies and takes
 // memory.
 fn keep_compact(folder: Path) {
-  var retry_size = 0
-  while batch_saved.wait_until(() => log_size(folder) > max(allowed_size(), retry_size)) {
-    retry_size = if wal.checkpoint_now() { 0 } else { log_size(folder) + min_waste }
+  while not tasks.is_canceled() {
+    // It also looks when nothing has been saved, since the disk may not have answered last time.
+    is_due = batch_saved.wait_until(rewrite_retry_delay, () => log_size(folder) > allowed_size())
+    if is_due and not wal.checkpoint_now() { _ = tasks.sleep(rewrite_retry_delay) }
   }
 }
 
