@@ -24,8 +24,9 @@ None.
     message. Only `DROP` takes a complete message away.
 15. Across restarts too, a message arrives as exactly its bytes, is reported complete only once, and
     keeps its number.
-16. A slow disk never makes a fragment late. `TRAIL`, a greeting and another site's turn never wait
-    for the disk, except that a command waits for a `DROP` ahead of it on its own connection.
+16. A slow disk never makes a fragment late, wherever the log goes. No reply or window waits for a line
+    to be logged. `TRAIL`, a greeting and another site's turn never wait for the disk, except that a
+    command waits for a `DROP` ahead of it on its own connection.
 17. A start that's refused leaves what's saved as it was.
 18. `DROP` removes the message that it names, and no other.
 19. After `DROP` gets `OK`, no restart, crash or power cut lets the message be read again.

@@ -92,7 +92,7 @@ fn with_probe(folder: Path, text: Str, finish: fn(Path) fails io.Error) {
   }
 }
 
-fn memory_limit() -> Int { runtime.read(:memory_limit) else (1 << 30) }
+pub fn memory_limit() -> Int { runtime.read(:memory_limit) else (1 << 30) }
 
 // If this can't be read, the start is only checked more strictly.
 fn last_limit(folder: Path) -> Int? {

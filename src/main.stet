@@ -4,6 +4,7 @@
 
 import cli
 import cores
+import logging
 import net
 import tasks
 import server/config
@@ -11,6 +12,7 @@ import server/listener
 import server/wal
 import ./control
 import ./journal
+import ./logbook { Logbook }
 import ./site
 import ./station { Station }
 
@@ -34,6 +36,10 @@ data Options {
 
 Options is cli.Cli { data as "--data" }
 
+// Core 1 has the connections.
+const journal_core = 0
+const log_core = 2
+
 const listener_options: listener.Options = listener.Options {
   read_timeout: 60s,
   shutdown_timeout: 4s,
@@ -44,11 +50,32 @@ const listener_options: listener.Options = listener.Options {
 // The exit code is 2 for a bad option, and 1 for any other failure.
 fn main() {
   options = cli.read<Options>("relay")
-  with Station = station.new() {
-    cores.each(2, _ => {
-      config.run_core_role(true, () => journal.run(options.data.path()), () => serve(options))
+  with Station = station.new(), Logbook = logbook.new(journal.memory_limit()) {
+    cores.each(3, core => {
+      if core == log_core { return run_log_core() }
+      with Log = logbook.Deferred {} { run_core(core, options) }
     })
   }
+}
+
+// The journal's core outlasts the connections' core, so it's the one that ends the program.
+fn run_core(core: Int, options: Options) {
+  config.run_core_role(true, () => journal.run(options.data.path()), () => serve(options)) catch e {
+    logging.error("{e}")
+    logbook.write_and_quit(1)
+  }
+
+  if core == journal_core { logbook.write_and_quit(0) }
+}
+
+// The journal can't close until every other core has had its turn as a server, which comes once the
+// folder is loaded. A write that hung would cost this core its turn, so the lines are held until
+// then, unless the start is slow.
+fn run_log_core() {
+  _ = tasks.all(
+    logbook.keep_writing,
+    () => config.run_core_role(true, () => {}, () => Logbook.release()),
+  )
 }
 
 fn serve(options: Options) {
@@ -73,7 +100,7 @@ fn listen(
     handle,
     send_goodbye,
   )
-  if not has_listened { tasks.quit(1) }
+  if not has_listened { logbook.write_and_quit(1) }
 }
 
 fn send_goodbye(socket: net.Conn, reason: listener.EndReason) {

@@ -93,7 +93,7 @@ fn send_reading(edit site: Client, edit operator: Client, window: Int, sent: [u8
 
 // Sites, operators, the journal and the listener all log, and all of it takes less than one write.
 fn log_each_kind_of_line(port: net.Port) {
-  server = start_until_ready(with_slow_log(port, "delay_enter=2s"), logging_options("32M"))
+  server = start_until_ready(with_slow_log(port, "delay_enter=1500ms"), logging_options("32M"))
   since = Clock.monotonic()
   var operator = dial(port + 1), first = sign_on(port, "ridge", [reading])
   var wanted = send_reading(edit first, edit operator, 1, "depth=143")
@@ -110,7 +110,7 @@ fn log_each_kind_of_line(port: net.Port) {
     crowd.push(site)
   }
 
-  if Clock.monotonic() - since >= 2s { panic("a reply waited for the log") }
+  if Clock.monotonic() - since >= 1500ms { panic("a reply waited for the log") }
   stop_server(server)
   ensure(logged_lines().join("\n"), wanted.join("\n"))
   if not io.read_text("log").contains("\nlistener: ") { panic("the listener's line was lost") }
@@ -139,7 +139,7 @@ fn log_a_flood(port: net.Port) -> List<Text> {
 
 // Each line is there in its place, or is counted by the line that's there instead.
 fn pile_up_lines(port: net.Port) {
-  server = start_until_ready(with_slow_log(port, "delay_enter=2s"), logging_options("24M"))
+  server = start_until_ready(with_slow_log(port, "delay_enter=1500ms"), logging_options("24M"))
   wanted = log_a_flood(port)
   stop_server(server)
 
