@@ -6,6 +6,10 @@ import system { LogRecord }
 import tasks
 import unix { Stderr }
 
+// About what the log's core and its buffers take, while the disk keeps up.
+pub const usual_memory = 384 << 10
+
+const max_kept_size = 128 << 10
 const max_hold = 500ms  // A line has to appear within a second.
 const max_exit_wait = 5s
 const changed = tasks.Notify.new()
@@ -53,7 +57,12 @@ pub fn Lines.take_batch(edit self) -> Text {
 
   @left_out_count = 0
   @is_writing = true
-  replace(edit @waiting, "")
+
+  // A buffer that grew afresh for each batch would leave far more memory in use than one that's
+  // kept.
+  batch = copy @waiting
+  if batch.size > max_kept_size { @waiting = "" } else { @waiting.clear() }
+  batch
 }
 
 pub fn Lines.finish_batch(edit self) {

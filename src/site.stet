@@ -8,6 +8,7 @@ import server/waiters
 import ./fragments { Fragment, MessageId, MessageSize, Progress }
 import ./inbox { Label, MessageKey }
 import ./journal { max_save_wait }
+import ./logbook
 import ./schedule { Place, Session }
 import ./station { Admission, Station, Turn }
 
@@ -146,7 +147,11 @@ fn check_memory(site: Str, leeway: Int = 0) {
   reserved = memory_for_operators
     + Station.connected_count_with(site) * memory_per_site
     + Station.counts().unsaved * memory_per_entry
-  if not config.has_memory_for_growth(reserved - leeway) { fail listener.EndReason.full }
+
+  // The log's share isn't counted, since under a small limit it would cost many small messages.
+  if not config.has_memory_for_growth(reserved - leeway - logbook.usual_memory) {
+    fail listener.EndReason.full
+  }
 }
 
 fn Site.key(self, id: MessageId) -> MessageKey { MessageKey { site: @session.site, id } }

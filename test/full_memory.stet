@@ -16,6 +16,8 @@ fn main() {
   finish_messages_after_a_rewrite(port)
   for _ in 0..10 { drop_large_messages_and_refill(port) }
   hold_enough_and_refuse_a_lower_limit(port)
+  hold_enough_small_messages(port, "16M", 54_000)
+  hold_enough_small_messages(port, "20M", 74_700)
   keep_starting_under_the_lowest_limit(port)
 }
 
@@ -81,6 +83,14 @@ fn hold_enough_and_refuse_a_lower_limit(port: net.Port) {
   if saved_files() != before { panic("a refused start changed the folder") }
   master = start(port, "256M")
   master.ensure_serves(edit listing)
+  master.finish()
+}
+
+// These limits leave the table with spare room, so a little memory is worth many messages.
+fn hold_enough_small_messages(port: net.Port, limit: Setting, least_count: Int) {
+  var master = start(port, limit)
+  master.fill("ridge", 9)
+  if master.listing().size < least_count { panic("the limit holds too little") }
   master.finish()
 }
 
