@@ -22,9 +22,7 @@ const batch_saved = tasks.Notify.new()
 const min_waste = 1 << 20
 const record_overhead = 160  // with the longest name
 const max_startup_checkpoint_wait = 10s
-
-// A failure may be logged once in ten seconds, and a rewrite has to be done within 30.
-const rewrite_retry_delay = 11s
+const rewrite_retry_delay = 6s
 
 // Under a lower limit than it last ran with, a master may load this much. What's left is enough for
 // operators' longest replies.
@@ -217,10 +215,17 @@ pub fn log_fields(key: MessageKey) -> List<(LogLine, LogLine)> {
 // dropped. Left to itself it would be rewritten whenever it doubled, which delays replies and takes
 // memory.
 fn keep_compact(folder: Path) {
+  var was_failing = false
   while not tasks.is_canceled() {
     // It also looks when nothing has been saved, since the disk may not have answered last time.
     is_due = batch_saved.wait_until(rewrite_retry_delay, () => log_size(folder) > allowed_size())
-    if is_due and not wal.checkpoint_now() { _ = tasks.sleep(rewrite_retry_delay) }
+    if not is_due { continue }
+
+    // The library logs the first of each run of failures, and a pause after the run keeps two of
+    // those lines over ten seconds apart.
+    is_failing = not wal.checkpoint_now()
+    if is_failing or was_failing { _ = tasks.sleep(rewrite_retry_delay) }
+    was_failing = is_failing
   }
 }
 

@@ -17,7 +17,7 @@ fn main() {
   _ = tasks.all(
     () => shrink_despite(port, "write", "pwrite64", "error=ENOSPC:when=1", 1),
     () => shrink_despite(port + 2, "sync", "fsync", "error=EIO:when=2", 1),
-    () => shrink_despite(port + 4, "outage", "pwrite64", "error=ENOSPC:when=1..3", 3),
+    () => shrink_despite(port + 4, "outage", "pwrite64", "error=ENOSPC:when=1..5", 5),
   )
 }
 
