@@ -16,8 +16,8 @@ fn main() {
   finish_messages_after_a_rewrite(port)
   for _ in 0..10 { drop_large_messages_and_refill(port) }
   hold_enough_and_refuse_a_lower_limit(port)
-  hold_enough_small_messages(port, "16M", 54_000)
-  hold_enough_small_messages(port, "20M", 74_700)
+  hold_enough_small_messages(port, "16M", 47_700)
+  hold_enough_small_messages(port, "20M", 66_600)
   keep_starting_under_the_lowest_limit(port)
 }
 
@@ -87,6 +87,7 @@ fn hold_enough_and_refuse_a_lower_limit(port: net.Port) {
 }
 
 // These limits leave the table with spare room, so a little memory is worth many messages.
+// The counts are nine tenths of what a development build held when that was promised.
 fn hold_enough_small_messages(port: net.Port, limit: Setting, least_count: Int) {
   var master = start(port, limit)
   master.fill("ridge", 9)
