@@ -58,7 +58,8 @@ None.
   the folder. Once memory is short, every fragment and every greeting gets `ERR full`, and operators can
   still list, read and drop messages.
 - Memory is short when the messages, 2 MB for operators and 256 KB for each connected site come to
-  70% of the limit, leaving out 384 KB for the log. Fragments are allowed a 64th of the limit more, for the buffers that save them.
+  70% of the limit, leaving out 384 KB for the log. Fragments are allowed a 64th of the limit more, for
+  the buffers that save them.
 - A start under a lower limit than the last, or on a folder with no `messages.limit`, is refused if the
   messages and 3 MB come to 82% of the limit. The bytes of dropped and discarded messages don't count.
 - A master doesn't start on a full disk, even just so that operators can read.
