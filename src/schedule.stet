@@ -171,6 +171,11 @@ spec fn is_usable(window: Window, now: MonotonicTime) -> Bool {
   now < window.fades_at and window.used + fragments.header_size < window.budget
 }
 
+// The limit is reached by windows that could still be used.
+pub spec fn Schedule.is_busy(self, now: MonotonicTime) -> Bool {
+  @windows.values().count(window => is_usable(window, now)) >= max_windows
+}
+
 // No window has been changed or forgotten while a site could still use it.
 pub spec fn Schedule.keeps_usable_windows_of(self, earlier: Schedule, now: MonotonicTime) -> Bool {
   every number, window in earlier.windows {
@@ -186,9 +191,7 @@ pub fn Schedule.announce(edit self, budget: Budget, lasts: Duration, now: Monoto
       and @windows[number] == Window { budget, fades_at: now + lasts }
   }
 
-  // A trail is turned away just when the limit is reached by windows that could still be used.
-  claim (result is none)
-    == ((old @windows).values().count(window => is_usable(window, now)) >= max_windows)
+  claim (result is none) == (old self).is_busy(now)
 
   claim @keeps_usable_windows_of(old self, now)
   claim @announced_count == (result else old @announced_count)

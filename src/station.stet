@@ -177,7 +177,7 @@ pub fn State.announce(edit self, budget: Budget, lasts: Duration) -> Int? {
     == old @schedule.announced_count + (if result is none { 0 } else { 1 })
   claim last Clock.monotonic returned now and @schedule.keeps_usable_windows_of(old @schedule, now)
 
-  claim if result is none { @schedule.windows.size >= schedule.max_windows }
+  claim last Clock.monotonic returned now and (result is none) == (old @schedule).is_busy(now)
   claim @has_woken_front()
 
   now = Clock.monotonic()
