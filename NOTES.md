@@ -62,6 +62,8 @@ None.
   the buffers that save them.
 - A start under a lower limit than the last, or on a folder with no `messages.limit`, is refused if the
   messages and 3 MB come to 82% of the limit. The bytes of dropped and discarded messages don't count.
+- A start is refused, with nothing changed, if the folder has a name that the log's library takes for an
+  unfinished restore, such as `store~` or `messages~.0`.
 - A master doesn't start on a full disk, even just so that operators can read.
 - Operators see the messages as they're saved, so only `DROP` waits for the disk or gets `ERR disk`. A
   fragment that's still being saved shows only in its window's `used`, so a `DROP` of its message gets
